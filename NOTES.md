@@ -1,0 +1,14 @@
+# Notes
+
+## Open questions about the spec
+- **Does citing a clause cite its subclauses?** Taken as yes. Clauses 2, 3 and 4 become "2–4" even if there is a 3.1, since 3.1 is part of 3. It doesn't work the other way: 3.1 never stands in for 3, and a range only joins clauses with the same parent.
+- **What do the input and the table look like?** The spec gives no notation, so README.md defines one.
+- **Are appendices numbered or lettered?** Numbered, as in "Bilaga 1".
+
+## Rules that must always hold
+1. Every reference shows the number that is printed on its target, and says which appendix that is in if it could be mistaken.
+2. No two clauses get the same number within the main agreement or within one appendix.
+3. A range never includes a clause that I didn't cite, and no clause that I cited is left out.
+4. A reference to an omitted clause leaves a marker that I can't miss, and the run fails.
+5. Output only waits while a reference to a later clause is unresolved.
+6. The rest of my text comes out unchanged and in order, and a run that succeeds shows no labels.
