@@ -1,0 +1,26 @@
+fn places_for(levels: [Level]) -> List<Place> {
+  var outline = Outline.new()
+  levels.map(level => outline.add_heading(level, none))
+}
+
+test "numbers nest, and restart under each parent" {
+  expect places_for([1, 2, 2, 3, 1, 2])
+    == [[0, 1], [0, 1, 1], [0, 1, 2], [0, 1, 2, 1], [0, 2], [0, 2, 1]]
+}
+
+test "numbers restart in each appendix" {
+  expect places_for([1, 1, 0, 1, 2, 0, 1]) == [[0, 1], [0, 2], [1], [1, 1], [1, 1, 1], [2], [2, 1]]
+}
+
+test "a skipped level is noticed, and numbered 0" {
+  expect not Outline.new().would_skip(1)
+  expect Outline.new().would_skip(2)
+  expect places_for([1, 3, 3, 2]) == [[0, 1], [0, 1, 0, 1], [0, 1, 0, 2], [0, 1, 1]]
+}
+
+test "a label stays with its first heading" {
+  var outline = Outline.new()
+  first = outline.add_heading(1, "fees")
+  _ = outline.add_heading(1, "fees")
+  expect outline.places.get("fees") == first
+}
