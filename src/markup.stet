@@ -1,0 +1,147 @@
+// Splits a line of a contract into its heading, its references and its plain text.
+
+import unicode
+import ./mistakes { Mistake }
+import ./outline { Level }
+
+pub data Heading { level: Level, label: Text? = none }
+pub data Reference { labels: List<Text>, is_capitalized: Bool = false }
+
+pub type Piece = text(Text) | heading(Heading) | reference(Reference) | mistake(Mistake)
+
+const blanks = ascii_set(" \t")
+const markup_starts = ascii_set("\\[\{")
+const brackets = ascii_set("[]")
+const braces = ascii_set("\{}")
+
+// The line includes its line ending, if it has one.
+pub fn parse_line(bytes: [u8]) -> List<Piece> {
+  line = bytes.utf8() else return [Piece.mistake(:not_utf8)] + parse_text(bytes.utf8_lossy())
+  parse_text(line)
+}
+
+fn parse_text(line: Str) -> List<Piece> {
+  var parser = Parser { rest: line }
+  parser.read_start()
+  while parser.rest.find_in(markup_starts) is some(at) {
+    parser.keep(at)
+    parser.read_markup()
+  }
+
+  parser.keep(parser.rest.size)
+  parser.end_text()
+  take parser.pieces
+}
+
+type Parser {
+  rest: Str,
+  pieces: List<Piece> = [],
+  text: Text = "",           // plain text that isn't in pieces yet
+  heading_at: Size? = none,  // the heading in pieces, as long as it has no label
+}
+
+fn Parser.skip(edit self, size: Int) { @rest = @rest[size..] }
+
+fn Parser.keep(edit self, size: Int) {
+  @text.add(@rest[..size])
+  @skip(size)
+}
+
+fn Parser.end_text(edit self) {
+  if not @text.is_empty() { @pieces.push(:text(replace(edit @text, ""))) }
+}
+
+fn Parser.add(edit self, take piece: Piece) {
+  @end_text()
+  @pieces.push(piece)
+}
+
+// Leaves markup that can't be read in the text, after its marker.
+fn Parser.reject(edit self, mistake: Mistake, size: Int) {
+  @add(:mistake(mistake))
+  @keep(size)
+}
+
+// Reads the indentation, and a heading's hashes if there are any.
+fn Parser.read_start(edit self) {
+  // A contract that's joined from several files may have a byte order mark on any line.
+  if @rest.starts_with("\u{feff}") { @keep(3) }
+  @keep(@rest.skip(0, blanks))
+  if @rest.starts_with("\\#") { return @skip(1) }
+
+  hashes = @rest.skip(0, "#")
+  if hashes == 0 { return }
+  (level, size) = if @rest.starts_with("#appendix") {
+    (0, "#appendix".size)
+  } else {
+    (hashes, hashes)
+  }
+
+  // Without a space, a title that starts with a digit would run into the number.
+  if not is_at_word_end(@rest[size..]) { return @reject(:bad_heading, size) }
+  @add(:heading(Heading { level }))
+  @heading_at = @pieces.size - 1
+  @skip(size)
+}
+
+fn Parser.read_markup(edit self) {
+  if @rest.starts_with("\\[[") or @rest.starts_with("\\\{#") {
+    @skip(1)
+    @keep(2)
+  } else if @rest.starts_with("[[") and not @rest.starts_with("[[[") {
+    @read_reference()
+  } else if @rest.starts_with("\{#") {
+    @read_label()
+  } else {
+    @keep(1)
+  }
+}
+
+fn Parser.read_reference(edit self) {
+  body = enclosed(@rest[2..], brackets, "]]") else return @reject(:bad_reference, 2)
+  reference = parse_reference(body) else return @reject(:bad_reference, 2)
+  @add(:reference(reference))
+  @skip(body.size + 4)
+}
+
+fn Parser.read_label(edit self) {
+  body = enclosed(@rest[2..], braces, "}") else return @reject(:bad_label, 2)
+  label = parse_label(body) else return @reject(:bad_label, 2)
+  at = @heading_at.take() else return @reject(:misplaced_label, 2)
+  :heading(heading) = edit @pieces[at] else panic("heading_at is the index of a heading")
+  heading.label = label
+  @skip(body.size + 3)
+
+  // The space before the label goes too, unless it's all that keeps two words apart.
+  if is_at_word_end(@rest) { @text.truncate(@text.trim_end().size) }
+}
+
+// Returns the text before `close`. Giving up at the first delimiter keeps a line that's full of
+// unclosed markup from being searched again for each one.
+fn enclosed(text: Str, delimiters: AsciiSet, close: Str) -> Str? {
+  end = try text.find_in(delimiters)
+  if text[end..].starts_with(close) { text[..end] } else { none }
+}
+
+fn is_at_word_end(rest: Str) -> Bool {
+  (next, _) = rest.decode_char(0) else return true
+  next.is_space() or next == '\u{a0}'
+}
+
+fn parse_reference(body: Str) -> Reference? {
+  list = unicode.trim(body)
+  var labels = List<Text>()
+  for name in list.trim_prefix("^").split(',') { labels.push(try parse_label(name)) }
+  Reference { labels, is_capitalized: list.starts_with("^") }
+}
+
+// Editors differ on whether å is one character or two, so labels are compared in one form.
+fn parse_label(written: Str) -> Text? {
+  label = unicode.nfc(unicode.trim(written))
+  if label.is_empty() { return none }
+  for c in label.chars {
+    if not (unicode.is_letter(c) or c is '0'..='9' | '-' | '_' | '.' | ':') { return none }
+  }
+
+  label
+}

@@ -1,0 +1,84 @@
+fn heading(level: Level, label: Text? = none) -> Piece { :heading(Heading { level, label }) }
+fn reference(labels: [Text]) -> Piece { :reference(Reference { labels }) }
+
+test "plain text is one piece" {
+  line = each("\n", "  Se [1] och \{x}, # 3, a\\b]].\r\n", "no line ending")
+  expect parse_line(line) == [:text(line)]
+}
+
+test "a heading has a level, and its label is hidden" {
+  expect parse_line("# Pris\n") == [heading(1), :text(" Pris\n")]
+  expect parse_line("### Pris \{#pris}\r\n") == [heading(3, "pris"), :text(" Pris\r\n")]
+  expect parse_line("## \{#a} Text") == [heading(2, "a"), :text(" Text")]
+  expect parse_line("#appendix Priser \{#b}") == [heading(0, "b"), :text(" Priser")]
+  expect parse_line("#") == [heading(1)]
+}
+
+test "a heading may be indented, or follow a byte order mark" {
+  start = each("  ", "\t", "\u{feff}")
+  expect parse_line("{start}# A") == [:text(start), heading(1), :text(" A")]
+}
+
+test "a title never runs into its number" {
+  expect parse_line("# \{#a}5 dagar") == [heading(1, "a"), :text(" 5 dagar")]
+  expect parse_line("#5 dagar") == [:mistake(:bad_heading), :text("#5 dagar")]
+  expect parse_line("#appendix2") == [:mistake(:bad_heading), :text("#appendix2")]
+}
+
+test "references list labels" {
+  expect parse_line("Se [[a]], [[ b ,c]].")
+    == [:text("Se "), reference(["a"]), :text(", "), reference(["b", "c"]), :text(".")]
+  expect parse_line("[[^a]]") == [:reference(Reference { labels: ["a"], is_capitalized: true })]
+  expect parse_line("[[[a]]]") == [:text("["), reference(["a"]), :text("]")]
+  expect parse_line("# Om [[a]] \{#b}") == [heading(1, "b"), :text(" Om "), reference(["a"])]
+}
+
+test "both spellings of å are the same label" {
+  expect parse_line("[[a\u{30a}r]]") == [reference(["\u{e5}r"])]
+  expect parse_line("# \{#a\u{30a}r}") == [heading(1, "\u{e5}r")]
+}
+
+test "a backslash makes markup plain text" {
+  expect parse_line("\\# \\[[a]] \\\{#b}") == [:text("# [[a]] \{#b}")]
+}
+
+test "markup that can't be read is marked and kept" {
+  bad = each("[[", "[[a", "[[a]", "[[]]", "[[^]]", "[[a,]]", "[[a b]]", "[[a,\n")
+  expect parse_line(bad) == [:mistake(:bad_reference), :text(bad)]
+  expect parse_line("# \{#a b}") == [heading(1), :text(" "), :mistake(:bad_label), :text("\{#a b}")]
+  expect parse_line("[[a [[b]]") == [:mistake(:bad_reference), :text("[[a "), reference(["b"])]
+}
+
+test "a label has to be a heading's only one" {
+  expect parse_line("Slut.# B \{#b}")
+    == [:text("Slut.# B "), :mistake(:misplaced_label), :text("\{#b}")]
+  expect parse_line("# \{#a} \{#b}")
+    == [heading(1, "a"), :text(" "), :mistake(:misplaced_label), :text("\{#b}")]
+}
+
+test "a heading that isn't UTF-8 is marked, and still counts" {
+  expect parse_line(['#', ' ', 0xe5]) == [:mistake(:not_utf8), heading(1), :text(" \u{fffd}")]
+}
+
+const fragments: List<Text> = [
+  "#",
+  "#appendix",
+  " ",
+  "[[",
+  "]]",
+  "[",
+  "\{#",
+  "}",
+  "\\",
+  "å",
+  ",",
+  "^",
+  "\u{feff}",
+]
+
+type Fragment = Int where 0 <= it < 13
+
+test "any jumble of markup parses, with at most one heading" (picks: List<Fragment>) {
+  pieces = parse_line(picks.map(pick => fragments[pick]).join(""))
+  expect pieces.count(piece => piece is :heading(_)) <= 1
+}

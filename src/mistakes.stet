@@ -1,0 +1,38 @@
+// What can be wrong with a contract. Each mistake leaves a marker in the output and fails the run.
+
+pub type Mistake =
+  | missing_clause(Text)
+  | duplicate_label(Text)
+  | skipped_level
+  | bad_heading
+  | bad_label
+  | misplaced_label
+  | bad_reference
+  | not_utf8
+
+// Markers don't come from the wording table, so that no table can tone them down.
+pub fn Mistake.marker(self) -> Text {
+  match self {
+    :missing_clause(label) => "[!!! MISSING CLAUSE: {label} !!!]"
+    :duplicate_label(label) => "[!!! DUPLICATE LABEL: {label} !!!]"
+    :skipped_level => "[!!! SKIPPED LEVEL !!!]"
+    :bad_heading => "[!!! BAD HEADING !!!]"
+    :bad_label => "[!!! BAD LABEL !!!]"
+    :misplaced_label => "[!!! MISPLACED LABEL !!!]"
+    :bad_reference => "[!!! BAD REFERENCE !!!]"
+    :not_utf8 => "[!!! NOT UTF-8 !!!]"
+  }
+}
+
+pub fn Mistake.explanation(self) -> Text {
+  match self {
+    :missing_clause(label) => "no clause has the label {label}"
+    :duplicate_label(label) => "an earlier heading already has the label {label}"
+    :skipped_level => "this heading has no parent at the level above it"
+    :bad_heading => "expected a space after a heading's # (write \\# for plain text)"
+    :bad_label => "expected a label such as \{#fees}"
+    :misplaced_label => "a label belongs on a heading's line, and a heading has only one"
+    :bad_reference => "expected a reference such as [[fees]] or [[fees, term]], on one line"
+    :not_utf8 => "the line isn't UTF-8"
+  }
+}
