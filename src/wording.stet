@@ -1,0 +1,104 @@
+// Reads one language's phrases from the firm's wording table.
+
+import csv
+
+pub type Phrase =
+  | clause
+  | clauses
+  | appendix
+  | appendices
+  | appendix_heading
+  | in_main
+  | in_appendix
+  | range
+  | last_number
+  | last_group
+
+// The placeholders that a phrase has, in the order that `fill` takes their values.
+fn Phrase.slots(self) -> List<Text> {
+  match self {
+    :clause | :appendix | :appendix_heading => ["number"]
+    :clauses | :appendices => ["numbers"]
+    :in_main => ["clauses"]
+    :in_appendix => ["clauses", "number"]
+    :range => ["first", "last"]
+    :last_number | :last_group => ["others", "last"]
+  }
+}
+
+type Part = words(Text) | slot(Size)
+
+pub type Wording { templates: Map<Phrase, List<Part>> }
+
+pub type TableError { pub message: Text }
+
+fn invalid(message: Str) -> TableError { TableError { message } }
+
+pub fn Wording.parse(text: Str, language: Str) -> Wording {
+  rows = csv.rows(text, csv.guess_separator(text)) catch e { fail invalid("{e}") }
+  header = rows.first() else fail invalid("the table is empty")
+  column = language_column(header, language)
+
+  var templates = Map<Phrase, List<Part>>()
+  for row in rows[1..] {
+    if row.all(cell => cell.is_blank()) { continue }
+    name = row[0].trim()
+    phrase = Phrase.from_name(name) else fail invalid("there is no phrase called \"{name}\"")
+    if templates.has(phrase) { fail invalid("{name} has two rows") }
+    if row.size != header.size {
+      fail invalid("{name} has {row.size} cells, and the header has {header.size}")
+    }
+
+    templates[phrase] = parse_template(row[column].trim(), phrase.slots()) else {
+      slots = phrase.slots().map(slot => "\{{slot}} once").join(" and ")
+      fail invalid("{name} in {language} must have {slots}, and no other braces")
+    }
+  }
+
+  for phrase in Phrase.all {
+    if not templates.has(phrase) { fail invalid("{phrase.name} has no row") }
+  }
+
+  Wording { templates }
+}
+
+fn language_column(header: [Text], language: Str) -> Int {
+  names = header.map(name => name.trim())
+  if names.count(name => name == language) == 1 and names.find(language) is some(at) { return at }
+  fail invalid("the header must have one column called \"{language}\"")
+}
+
+// Returns none unless each slot is there just once, so that a table can't drop a number.
+fn parse_template(cell: Str, slots: [Text]) -> List<Part>? {
+  var parts = List<Part>(), rest = cell
+  loop {
+    (words, opened) = rest.cut('{')
+    if words.has('}') { return none }
+    parts.push(:words(words))
+    inside = opened else break
+    (name, after) = inside.cut('}')
+    parts.push(:slot(try slots.find_where(slot => slot == name)))
+    rest = try after
+  }
+
+  for slot in 0..slots.size {
+    if parts.count(part => part == :slot(slot)) != 1 { return none }
+  }
+
+  parts
+}
+
+pub fn Wording.fill(self, phrase: Phrase, values: [Text]) -> Text {
+  require values.size == phrase.slots().size
+
+  parts = @templates.get(phrase) else panic("parse checks that every phrase has a row")
+  var text = ""
+  for part in parts {
+    match part {
+      :words(words) => text.add(words)
+      :slot(at) => text.add(values[at])
+    }
+  }
+
+  text
+}
