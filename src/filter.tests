@@ -1,0 +1,60 @@
+import ./samples { swedish }
+
+// Returns what comes out after each line, and then what comes out at the end.
+fn flow(lines: [Str]) -> List<Text> {
+  var filter = Filter.new(), steps = List<Text>()
+  for line in lines {
+    filter.add_line(line)
+    steps.push(released(edit filter))
+  }
+
+  filter.end()
+  steps + [released(edit filter)]
+}
+
+fn released(edit filter: Filter) -> Text {
+  wording = swedish()
+  var text = ""
+  while filter.release() is some(output) { text.add(output.text(wording)) }
+  text
+}
+
+test "a reference to an earlier clause, or to its own, doesn't wait" {
+  expect flow(["# A \{#a}\n", "Se [[a]].\n", "# Om [[b]] \{#b}\n"])
+    == ["1 A\n", "Se punkt 1.\n", "2 Om punkt 2\n", ""]
+}
+
+test "text flows up to a forward reference, and on when its clause comes" {
+  expect flow(["Se [[b]].\n", "# A\n", "# B \{#b}\n", "Slut\n"])
+    == ["Se ", "", "punkt 2.\n1 A\n2 B\n", "Slut\n", ""]
+}
+
+test "released text stops again at the next forward reference" {
+  expect flow(["[[a]], [[b]]\n", "# \{#a}\n", "# \{#b}\n"])
+    == ["", "punkt 1, ", "punkt 2\n1\n2\n", ""]
+}
+
+test "a list waits for all of its clauses" {
+  expect flow(["[[a, c, b]] [[d, a]]\n", "# \{#a}\n", "# \{#b}\n", "# \{#c}\n", "# \{#d}\n"])
+    == ["", "", "", "punkterna 1–3 ", "punkterna 1 och 4\n1\n2\n3\n4\n", ""]
+}
+
+test "a held reference is worded for where it stood" {
+  expect flow(["[[a]]\n", "# \{#a} [[b]] [[a]]\n", "#appendix \{#b} [[a]]\n"]).join("")
+    == "punkt 1\n1 bilaga 1 punkt 1\nBilaga 1 punkt 1 i huvudavtalet\n"
+}
+
+test "an omitted clause is marked at the end, and the rest still comes out" {
+  expect flow(["Se [[x]].\n", "# A \{#a}\n", "[[a, y]]\n"])
+    == ["Se ", "", "", "[!!! MISSING CLAUSE: x !!!].\n1 A\npunkt 1 [!!! MISSING CLAUSE: y !!!]\n"]
+}
+
+test "a repeated label and a skipped level are marked" {
+  expect flow(["# A \{#a}\n", "# B \{#a}\n", "### C\n", "[[a]]"]) == [
+    "1 A\n",
+    "2 [!!! DUPLICATE LABEL: a !!!] B\n",
+    "2.0.1 [!!! SKIPPED LEVEL !!!] C\n",
+    "punkt 1",
+    "",
+  ]
+}
