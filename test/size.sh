@@ -1,0 +1,23 @@
+#!/bin/sh
+# Runs the built program, $PROGRAM, on contracts far larger than any real one.
+set -eu
+table=$(dirname "$0")/../wording.csv
+
+# The first line cites every clause, so the whole contract is held until its last heading.
+awk 'BEGIN {
+  printf "[[k1"; for (n = 2; n <= 300000; n++) printf ", k%d", n; print "]]"
+  for (n = 1; n <= 300000; n++) printf "# Rubrik {#k%d}\nSe [[k%d]].\n", n, 300001 - n
+}' > in
+awk 'BEGIN {
+  print "punkterna 1–300000"
+  for (n = 1; n <= 300000; n++) printf "%d Rubrik\nSe punkt %d.\n", n, 300001 - n
+}' > expected
+"$PROGRAM" -w "$table" in > out
+cmp expected out
+
+# One long line of markup that's never closed.
+awk 'BEGIN { for (n = 0; n < 100000; n++) printf "[[a {#b " }' > in
+code=0
+"$PROGRAM" -w "$table" in > out 2> err || code=$?
+[ "$code" = 1 ]
+[ "$(wc -l < err)" -eq 200000 ]
