@@ -23,6 +23,16 @@ pub type Filter {
   // be searched from its start after every line.
   found: Size = 0,
 }
+  claim match @held.first() {
+    some(:pending(pending)) => @found <= pending.reference.labels.size
+      and every at in 0..@found { @outline.places.has(pending.reference.labels[at]) }
+    else => @found == 0
+  }
+
+  // No number that a reference has shown changes later.
+  claim every method {
+    every label, place in old @outline.places { @outline.places.get(label) == place }
+  }
 
 pub fn Filter.new() -> Filter { Filter {} }
 
@@ -48,6 +58,12 @@ fn Filter.add_piece(edit self, take piece: Piece) {
 }
 
 fn number_heading(edit outline: Outline, heading: markup.Heading, line: Size) -> Output {
+  // The heading shows the place that references to its label will get, or else it's marked.
+  claim result.content is :number(place)
+    and if heading.label is some(label) {
+      outline.places.get(label) == place or result.mistakes.has(:duplicate_label(label))
+    }
+
   var mistakes = List<Mistake>()
   if outline.would_skip(heading.level) { mistakes.push(:skipped_level) }
   if heading.label is some(label) and outline.places.has(label) {
@@ -62,6 +78,23 @@ pub fn Filter.end(edit self) { @has_ended = true }
 
 // Returns the next part of the contract, or none if that takes more input.
 pub fn Filter.release(edit self) -> Output? {
+  // Output waits only for a clause that may still come, and it always waits for that.
+  claim (result is none) == match (old @held).first() {
+    none => true
+    some(:ready(_)) => false
+    some(:pending(pending)) => not @has_ended
+      and any label in pending.reference.labels { not @outline.places.has(label) }
+  }
+
+  // Parts leave in the order that they came, and none is lost.
+  claim @held.into_list() == (old @held).into_list()[if result is none { 0 } else { 1 }..]
+  claim if result is some(output) {
+    match (old @held)[0] {
+      :ready(ready) => output == ready
+      :pending(pending) => resolves(output, pending.reference.labels, @outline.places)
+    }
+  }
+
   if not @has_ended and @held.first() is some(:pending(pending)) {
     labels = pending.reference.labels
     while @found < labels.size {
@@ -77,9 +110,28 @@ pub fn Filter.release(edit self) -> Output? {
   }
 }
 
+// The output cites just the places that the labels name, and marks each label that names none.
+spec fn resolves(output: Output, labels: [Text], places: Map<Text, Place>) -> Bool {
+  output.content is :citation(citation)
+    and (every place: Place {
+      ranges.any_includes(citation.runs, place)
+        == any label in labels { places.get(label) == place }
+    })
+    and every label in labels {
+      places.has(label) != output.mistakes.has(:missing_clause(label))
+    }
+}
+
 fn resolve(pending: Pending, places: Map<Text, Place>) -> Output {
+  claim resolves(result, pending.reference.labels, places)
+
   var cited = List<Place>(), mistakes = List<Mistake>()
-  for label in pending.reference.labels {
+  labels = pending.reference.labels
+  for at, label in labels {
+    invariant every place: Place {
+      cited.has(place) == any done in labels[..at] { places.get(done) == place }
+    }
+
     match places.get(label) {
       some(place) => cited.push(place)
       none => mistakes.push(:missing_clause(label))
@@ -97,6 +149,8 @@ fn resolve(pending: Pending, places: Map<Text, Place>) -> Output {
 
 // The words to print, followed by a marker for each mistake.
 pub fn Output.text(self, wording: Wording) -> Text {
+  claim every mistake in @mistakes { result.contains(mistake.marker()) }
+
   var text = match @content {
     :text(text) => text
     :number(place) => phrasing.heading_text(place, wording)
