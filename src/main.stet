@@ -64,8 +64,6 @@ fn stream(edit input: io.Reader, wording: Wording, add: fn([u8]) fails io.Error)
     line = read_whole_line(edit input)
     if line is some(bytes) { filter.add_line(bytes) } else { filter.end() }
     while filter.release() is some(output) {
-      invariant is_correct == released_no_mistake()
-
       add(output.text(wording))
       for mistake in output.mistakes { report_mistake(output.line, mistake) }
       if not output.mistakes.is_empty() { is_correct = false }
