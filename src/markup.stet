@@ -9,7 +9,6 @@ pub data Reference { labels: List<Text>, is_capitalized: Bool = false }
 
 pub type Piece = text(Text) | heading(Heading) | reference(Reference) | mistake(Mistake)
 
-const blanks = ascii_set(" \t")
 const markup_starts = ascii_set("\\[\{")
 const brackets = ascii_set("[]")
 const braces = ascii_set("\{}")
@@ -65,8 +64,8 @@ fn Parser.reject(edit self, mistake: Mistake, size: Int) {
 // Reads the indentation, and a heading's hashes if there are any.
 fn Parser.read_start(edit self) {
   // A contract that's joined from several files may have a byte order mark on any line.
-  if @rest.starts_with("\u{feff}") { @keep(3) }
-  @keep(@rest.skip(0, blanks))
+  (indent, _) = unicode.split_prefix_where(@rest, c => c.is_space() or c == '\u{feff}')
+  @keep(indent.size)
   if @rest.starts_with("\\#") { return @skip(1) }
 
   hashes = @rest.skip(0, "#")
@@ -125,7 +124,7 @@ fn enclosed(text: Str, delimiters: AsciiSet, close: Str) -> Str? {
 
 fn is_at_word_end(rest: Str) -> Bool {
   (next, _) = rest.decode_char(0) else return true
-  next.is_space() or next == '\u{a0}'
+  next.is_space()
 }
 
 fn parse_reference(body: Str) -> Reference? {

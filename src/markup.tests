@@ -14,8 +14,8 @@ test "a heading has a level, and its label is hidden" {
   expect parse_line("#") == [heading(1)]
 }
 
-test "a heading may be indented, or follow a byte order mark" {
-  start = each("  ", "\t", "\u{feff}")
+test "a heading may be indented, or follow a page break or a byte order mark" {
+  start = each("  ", "\t", "\u{feff}", "\u{a0}", "\u{2003}", "\u{c}")
   expect parse_line("{start}# A") == [:text(start), heading(1), :text(" A")]
 }
 
