@@ -12,3 +12,17 @@
 4. A reference to an omitted clause leaves a marker that I can't miss, and the run fails.
 5. Output only waits while a reference to a later clause is unresolved.
 6. The rest of my text comes out unchanged and in order, and a run that succeeds shows no labels.
+
+## Other rules
+- A subclause that's cited along with its parent is still listed, and interrupts a range: "1, 2, 2.1 och 3".
+- An omitted clause can only be known at the end of the input, so all that follows a reference to it waits until then.
+- In a list, the clauses that exist are cited as usual, and a marker follows for each label that's missing.
+- A repeated label keeps pointing to its first heading.
+- A skipped level is numbered 0, as in 2.0.1.
+- A heading may be indented. Any other line that starts with `#` is a mistake, so that a mistyped heading can't go unnumbered.
+- The spaces before a label are removed with it, unless text follows the label directly.
+- Labels match whether å, ä and ö are stored as one character or two.
+- Line endings, a missing last newline and byte order marks are kept. Bytes that aren't UTF-8 become U+FFFD.
+- Markers and messages are in English, whatever the table says.
+- The table's words are trusted. Only its rows and placeholders are checked, for the chosen language, before any output.
+- If reading fails partway, held text isn't printed.
