@@ -29,7 +29,8 @@ pub type Filter {
     else => @found == 0
   }
 
-  // No number that a reference has shown changes later.
+  // Numbering never goes back, and no number that a reference has shown changes later.
+  claim every method { old @outline.latest <= @outline.latest }
   claim every method {
     every label, place in old @outline.places { @outline.places.get(label) == place }
   }
@@ -58,11 +59,17 @@ fn Filter.add_piece(edit self, take piece: Piece) {
 }
 
 fn number_heading(edit outline: Outline, heading: markup.Heading, line: Size) -> Output {
-  // The heading shows the place that references to its label will get, or else it's marked.
-  claim result.content is :number(place)
-    and if heading.label is some(label) {
-      outline.places.get(label) == place or result.mistakes.has(:duplicate_label(label))
+  // The heading shows a new number.
+  claim result.content == :number(outline.latest) and old outline.latest < outline.latest
+
+  // References to its label will get that number, unless the label was taken, which is marked.
+  claim if heading.label is some(label) {
+    if (old outline.places).has(label) {
+      result.mistakes.has(:duplicate_label(label))
+    } else {
+      outline.places.get(label) == outline.latest
     }
+  }
 
   var mistakes = List<Mistake>()
   if outline.would_skip(heading.level) { mistakes.push(:skipped_level) }
