@@ -1,6 +1,7 @@
 // Reads one language's phrases from the firm's wording table.
 
 import csv
+import ./text_lemmas { flat_map_contains }
 
 pub type Phrase =
   | clause
@@ -29,6 +30,17 @@ fn Phrase.slots(self) -> List<Text> {
 type Part = words(Text) | slot(Size)
 
 pub type Wording { templates: Map<Phrase, List<Part>> }
+  // No phrase can lose a number that it's given, or show it twice.
+  claim every phrase: Phrase {
+    @templates.get(phrase) is some(parts) and has_each_slot_once(parts, phrase.slots().size)
+  }
+
+spec fn has_each_slot_once(parts: [Part], slot_count: Int) -> Bool {
+  (every slot in 0..slot_count { parts.count(part => part is :slot(at) and at == slot) == 1 })
+    and every part in parts {
+      if part is :slot(at) { at < slot_count }
+    }
+}
 
 pub type TableError { pub message: Text }
 
@@ -41,6 +53,8 @@ pub fn Wording.parse(text: Str, language: Str) -> Wording {
 
   var templates = Map<Phrase, List<Part>>()
   for row in rows[1..] {
+    invariant every phrase, parts in templates { has_each_slot_once(parts, phrase.slots().size) }
+
     if row.all(cell => cell.is_blank()) { continue }
     name = row[0].trim()
     phrase = Phrase.from_name(name) else fail invalid("there is no phrase called \"{name}\"")
@@ -70,6 +84,8 @@ fn language_column(header: [Text], language: Str) -> Int {
 
 // Returns none unless each slot is there just once, so that a table can't drop a number.
 fn parse_template(cell: Str, slots: [Text]) -> List<Part>? {
+  claim if result is some(parts) { has_each_slot_once(parts, slots.size) }
+
   var parts = List<Part>(), rest = cell
   loop {
     (words, opened) = rest.cut('{')
@@ -88,8 +104,33 @@ fn parse_template(cell: Str, slots: [Text]) -> List<Part>? {
   parts
 }
 
+// The table's words for the phrase, with each value in its placeholder.
+pub spec fn Wording.filled(self, phrase: Phrase, values: [[u8]]) -> [u8] {
+  (@templates.get(phrase) else []).flat_map(part => part_words(part, values))
+}
+
+spec fn part_words(part: Part, values: [[u8]]) -> List<u8> {
+  match part {
+    :words(words) => words
+    :slot(at) => values.get(at) else []
+  }
+}
+
+pub proof fn Wording.shows_value(self, phrase: Phrase, values: [[u8]], slot: Int) {
+  require values.size == phrase.slots().size, 0 <= slot < values.size
+
+  claim @filled(phrase, values).contains(values[slot])
+
+  parts = @templates.get(phrase) else []
+  if parts.find_where(part => part is :slot(at) and at == slot) is some(found) {
+    flat_map_contains(parts, part => part_words(part, values), found)
+  }
+}
+
 pub fn Wording.fill(self, phrase: Phrase, values: [Text]) -> Text {
   require values.size == phrase.slots().size
+
+  claim result == @filled(phrase, values)
 
   parts = @templates.get(phrase) else panic("parse checks that every phrase has a row")
   var text = ""
