@@ -15,14 +15,40 @@ fn scope_of(run: Run) -> Scope {
   if appendix == 0 { :main_clauses } else { :appendix_clauses(appendix) }
 }
 
+// What's printed as a place's number: 4.2 for a clause, wherever it is, and 1 for appendix 1.
+pub spec fn digits(place: [Int]) -> [u8] {
+  claim result == place[if place.size <= 1 { 0 } else { 1 }..].map(n => signed_decimal(n)).join(".")
+
+  last = place.last() else return []
+  if place.size <= 2 { return signed_decimal(last) }
+  digits(place[..place.size - 1]) + "." + signed_decimal(last)
+}
+
+// Within one part of the contract, a printed number can only mean one clause.
+pub proof fn digits_differ(a: [Int], b: [Int]) {
+  require a.size >= 2, b.size >= 2, a[0] == b[0]
+
+  claim if a != b { digits(a) != digits(b) }
+}
+
+pub spec fn heading_words(place: [Int], wording: Wording) -> [u8] {
+  if place.size == 1 { wording.filled(:appendix_heading, [digits(place)]) } else { digits(place) }
+}
+
 // Headings and references both get their digits here, so that they can't differ.
 fn number_text(place: [Int]) -> Text {
+  claim result == digits(place)
+
   shown = if place.size == 1 { place } else { place[1..] }
   shown.map(number => "{number}").join(".")
 }
 
 pub fn heading_text(place: Place, wording: Wording) -> Text {
+  claim result == heading_words(place, wording)
+  claim result.contains(digits(place))
+
   number = number_text(place)
+  proof wording.shows_value(:appendix_heading, [number], 0)
   if place.size == 1 { wording.fill(:appendix_heading, [number]) } else { number }
 }
 
