@@ -1,8 +1,10 @@
 // Puts headings' numbers and references into words.
 
+part phrasing_spec
+
 import unicode
 import ./outline { Place }
-import ./ranges { Run }
+import ./ranges { Run, first_place, last_place }
 import ./wording { Phrase, Wording }
 
 pub data Citation { runs: List<Run>, is_from_appendix: Bool = false, is_capitalized: Bool = false }
@@ -13,26 +15,6 @@ type Scope = main_clauses | appendix_clauses(Int) | whole_appendices
 fn scope_of(run: Run) -> Scope {
   appendix = run.parent.first() else return :whole_appendices
   if appendix == 0 { :main_clauses } else { :appendix_clauses(appendix) }
-}
-
-// What's printed as a place's number: 4.2 for a clause, wherever it is, and 1 for appendix 1.
-pub spec fn digits(place: [Int]) -> [u8] {
-  claim result == place[if place.size <= 1 { 0 } else { 1 }..].map(n => signed_decimal(n)).join(".")
-
-  last = place.last() else return []
-  if place.size <= 2 { return signed_decimal(last) }
-  digits(place[..place.size - 1]) + "." + signed_decimal(last)
-}
-
-// Within one part of the contract, a printed number can only mean one clause.
-pub proof fn digits_differ(a: [Int], b: [Int]) {
-  require a.size >= 2, b.size >= 2, a[0] == b[0]
-
-  claim if a != b { digits(a) != digits(b) }
-}
-
-pub spec fn heading_words(place: [Int], wording: Wording) -> [u8] {
-  if place.size == 1 { wording.filled(:appendix_heading, [digits(place)]) } else { digits(place) }
 }
 
 // Headings and references both get their digits here, so that they can't differ.
@@ -54,6 +36,8 @@ pub fn heading_text(place: Place, wording: Wording) -> Text {
 
 // Returns an empty text if nothing is cited.
 pub fn citation_text(citation: Citation, wording: Wording) -> Text {
+  claim result == reference_words(citation, wording)
+
   // A bare number always means the main agreement. It's only left bare where no appendix is in
   // sight, since a reader could take it for that appendix's clause.
   names_main =
@@ -65,7 +49,13 @@ pub fn citation_text(citation: Citation, wording: Wording) -> Text {
 }
 
 fn group_text(runs: [Run], names_main: Bool, wording: Wording) -> Text {
-  numbers = list_text(runs.flat_map(run => run_items(run, wording)), :last_number, wording)
+  claim result == group_words(runs, names_main, wording)
+
+  items = runs.flat_map(run => run_items(run, wording))
+  prove every at in 0..runs.size { run_items(runs[at], wording) == run_words(runs[at], wording) }
+  prove items == runs.flat_map(run => run_words(run, wording))
+  numbers = list_text(items, :last_number, wording)
+  prove numbers == group_numbers(runs, wording)
   is_single = runs.size == 1 and runs[0].first == runs[0].last
   clauses = wording.fill(if is_single { :clause } else { :clauses }, [numbers])
   match scope_of(runs[0]) {
@@ -77,6 +67,8 @@ fn group_text(runs: [Run], names_main: Bool, wording: Wording) -> Text {
 
 // It takes three neighbors to make a range.
 fn run_items(run: Run, wording: Wording) -> List<Text> {
+  claim result == run_words(run, wording)
+
   first = number_text(run.parent + [run.first])
   last = number_text(run.parent + [run.last])
   match run.last - run.first {
@@ -87,11 +79,18 @@ fn run_items(run: Run, wording: Wording) -> List<Text> {
 }
 
 fn list_text(items: [Text], ending: Phrase, wording: Wording) -> Text {
+  claim result == listed(items, ending, wording)
+
   if items.size < 2 { return items.join("") }
   wording.fill(ending, [items[..items.size - 1].join(", "), items[items.size - 1]])
 }
 
 fn capitalized(text: Str) -> Text {
+  claim result == with_capital(text)
+
   (first, size) = text.decode_char(0) else return ""
+  prove utf8_whole(text, 0) and size == utf8_width(text[0])
+  prove "{unicode.title_char(first)}" == utf8_of(unicode.title_char_spec(Int(first)))
+  prove Int(first) == utf8_point(text, 0)
   "{unicode.title_char(first)}{text[size..]}"
 }

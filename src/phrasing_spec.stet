@@ -1,0 +1,76 @@
+// What headings and references have to say. Only claims use this, and it has to stay apart from the
+// code that it checks.
+
+part of phrasing
+
+// What's printed as a place's number: 4.2 for a clause, wherever it is, and 1 for appendix 1.
+pub spec fn digits(place: [Int]) -> [u8] {
+  claim result == place[if place.size <= 1 { 0 } else { 1 }..].map(n => signed_decimal(n)).join(".")
+
+  last = place.last() else return []
+  if place.size <= 2 { return signed_decimal(last) }
+  digits(place[..place.size - 1]) + "." + signed_decimal(last)
+}
+
+// Within one part of the contract, a printed number can only mean one clause.
+pub proof fn digits_differ(a: [Int], b: [Int]) {
+  require a.size >= 2, b.size >= 2, a[0] == b[0]
+
+  claim if a != b { digits(a) != digits(b) }
+}
+
+pub spec fn heading_words(place: [Int], wording: Wording) -> [u8] {
+  if place.size == 1 { wording.filled(:appendix_heading, [digits(place)]) } else { digits(place) }
+}
+
+// All that a reference says.
+pub spec fn reference_words(citation: Citation, wording: Wording) -> [u8] {
+  words = citation_words(citation, wording)
+  if citation.is_capitalized { with_capital(words) } else { words }
+}
+
+spec fn with_capital(words: [u8]) -> [u8] {
+  if words.size == 0 or not utf8_whole(words, 0) { return words }
+  utf8_of(unicode.title_char_spec(utf8_point(words, 0))) + words[utf8_width(words[0])..]
+}
+
+spec fn citation_words(citation: Citation, wording: Wording) -> [u8] {
+  groups = citation.runs.chunks_by(scope_of)
+  names_main = could_be_mistaken(citation)
+  listed(groups.map(group => group_words(group, names_main, wording)), :last_group, wording)
+}
+
+// Whether a bare number could be taken for an appendix's clause.
+spec fn could_be_mistaken(citation: Citation) -> Bool {
+  citation.is_from_appendix or any run in citation.runs { run.parent.first() != 0 }
+}
+
+spec fn group_words(group: [Run], names_main: Bool, wording: Wording) -> List<u8> {
+  run = group.first() else return []
+  numbers = group_numbers(group, wording)
+  is_plural = group.size > 1 or run.first < run.last
+  appendix = run.parent.first()
+    else return wording.filled(if is_plural { :appendices } else { :appendix }, [numbers])
+  clauses = wording.filled(if is_plural { :clauses } else { :clause }, [numbers])
+  if appendix != 0 {
+    return wording.filled(:in_appendix, [clauses, digits([appendix])])
+  }
+
+  if names_main { wording.filled(:in_main, [clauses]) } else { clauses }
+}
+
+spec fn group_numbers(group: [Run], wording: Wording) -> List<u8> {
+  listed(group.flat_map(run => run_words(run, wording)), :last_number, wording)
+}
+
+spec fn run_words(run: Run, wording: Wording) -> List<List<u8>> {
+  ends: List<List<u8>> = [digits(first_place(run)), digits(last_place(run))]
+  count = run.last - run.first + 1
+  if count >= 3 { [wording.filled(:range, ends)] } else { ends[..count] }
+}
+
+spec fn listed(items: [[u8]], ending: Phrase, wording: Wording) -> List<u8> {
+  last = items.last() else return []
+  if items.size == 1 { return last }
+  wording.filled(ending, [items[..items.size - 1].join(", "), last])
+}
