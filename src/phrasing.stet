@@ -1,9 +1,10 @@
 // Puts headings' numbers and references into words.
 
-part phrasing_spec
+part phrasing_spec, proofs/phrasing
 
 import unicode
 import ./outline { Place }
+import ./proofs/text { contains_sides, contains_through, join_contains }
 import ./ranges { Run, first_place, last_place }
 import ./wording { Phrase, Wording }
 

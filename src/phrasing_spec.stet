@@ -34,6 +34,11 @@ spec fn with_capital(words: [u8]) -> [u8] {
   utf8_of(unicode.title_char_spec(utf8_point(words, 0))) + words[utf8_width(words[0])..]
 }
 
+// A table may start a phrase with its number.
+pub proof fn capital_keeps_digits(words: [u8]) {
+  claim if words.first() is some('0'..='9') { with_capital(words) == words }
+}
+
 spec fn citation_words(citation: Citation, wording: Wording) -> [u8] {
   groups = citation.runs.chunks_by(scope_of)
   names_main = could_be_mistaken(citation)
@@ -73,4 +78,49 @@ spec fn listed(items: [[u8]], ending: Phrase, wording: Wording) -> List<u8> {
   last = items.last() else return []
   if items.size == 1 { return last }
   wording.filled(ending, [items[..items.size - 1].join(", "), last])
+}
+
+// What a reader has to find in a reference, whatever the table's words are.
+
+spec data Words { bytes: List<u8> }
+
+// Both ends of the run are there, and as a range if any clause lies between them.
+spec fn shows_numbers(words: [u8], run: Run, wording: Wording) -> Bool {
+  first = digits(first_place(run))
+  last = digits(last_place(run))
+  words.contains(first)
+    and words.contains(last)
+    and if run.first + 1 < run.last { words.contains(wording.filled(:range, [first, last])) }
+}
+
+// The numbers are inside the phrase that says which part of the contract the run is in.
+spec fn says_where(words: [u8], numbers: [u8], run: Run, wording: Wording) -> Bool {
+  match run.parent.first() {
+    none => words.contains(wording.filled(:appendix, [numbers]))
+      or words.contains(wording.filled(:appendices, [numbers]))
+    some(0) => words.contains(wording.filled(:in_main, [numbers]))
+    some(appendix) =>
+      words.contains(wording.filled(:in_appendix, [numbers, signed_decimal(appendix)]))
+  }
+}
+
+pub proof fn reference_shows_run(citation: Citation, wording: Wording, run: Run) {
+  require citation.runs.has(run)
+
+  spec words = citation_words(citation, wording)
+  claim shows_numbers(words, run, wording)
+  claim if could_be_mistaken(citation) {
+    any numbers: Words {
+      shows_numbers(numbers.bytes, run, wording) and says_where(words, numbers.bytes, run, wording)
+    }
+  }
+
+  names_main = could_be_mistaken(citation)
+  groups = citation.runs.chunks_by(scope_of)
+  run_is_in_group(citation.runs, run)
+  if groups.find_where(group => is_in_group(run, group)) is some(at) {
+    items = groups.map(group => group_words(group, names_main, wording))
+    list_contains(items, :last_group, wording, at)
+    group_shows_run(words, groups[at], names_main, wording, run)
+  }
 }

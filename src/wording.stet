@@ -1,7 +1,7 @@
 // Reads one language's phrases from the firm's wording table.
 
 import csv
-import ./text_lemmas { flat_map_contains }
+import ./proofs/text { flat_map_contains }
 
 pub type Phrase =
   | clause

@@ -34,3 +34,20 @@ pub proof fn flat_map_contains<T: Exact>(items: [T], words: fn(T) -> List<u8>, a
     contains_through(items.flat_map(words), earlier.flat_map(words), words(items[at]))
   }
 }
+
+pub proof fn join_contains(items: [[u8]], separator: [u8], at: Int) {
+  require 0 <= at < items.size
+  decreases items.size
+
+  claim items.join(separator).contains(items[at])
+
+  contains_sides(items[0], [])
+  earlier = items[..items.size - 1].join(separator)
+  last = items[items.size - 1]
+  contains_sides(earlier + separator, last)
+  if at < items.size - 1 {
+    join_contains(items[..items.size - 1], separator, at)
+    contains_sides(earlier, separator + last)
+    contains_through(items.join(separator), earlier, items[at])
+  }
+}

@@ -1,0 +1,107 @@
+// The lemmas behind `reference_shows_run`, which follow a run's numbers out through each phrase.
+
+part of phrasing
+
+spec fn is_in_group(run: Run, group: [Run]) -> Bool {
+  group.has(run) and group[0].parent.first() == run.parent.first()
+}
+
+proof fn run_is_in_group(runs: [Run], run: Run) {
+  require runs.has(run)
+  decreases runs.size
+
+  claim any group in runs.chunks_by(scope_of) { is_in_group(run, group) }
+
+  groups = runs.chunks_by(scope_of)
+  rest = runs[groups[0].size..]
+  prove groups == [runs[..groups[0].size]] + rest.chunks_by(scope_of)
+  if rest.has(run) { run_is_in_group(rest, run) } else { prove is_in_group(run, groups[0]) }
+}
+
+proof fn list_contains(items: [[u8]], ending: Phrase, wording: Wording, at: Int) {
+  require 0 <= at < items.size, ending is :last_number | :last_group
+
+  claim listed(items, ending, wording).contains(items[at])
+
+  contains_sides(items[0], [])
+  others = items[..items.size - 1].join(", ")
+  values: List<List<u8>> = [others, items[items.size - 1]]
+  wording.shows_value(ending, values, 0)
+  wording.shows_value(ending, values, 1)
+  if at < items.size - 1 {
+    join_contains(items[..items.size - 1], ", ", at)
+    contains_through(listed(items, ending, wording), others, items[at])
+  }
+}
+
+proof fn numbers_show_through(outer: [u8], inner: [u8], run: Run, wording: Wording) {
+  require outer.contains(inner), shows_numbers(inner, run, wording)
+
+  claim shows_numbers(outer, run, wording)
+
+  first = digits(first_place(run))
+  last = digits(last_place(run))
+  contains_through(outer, inner, first)
+  contains_through(outer, inner, last)
+  if run.first + 1 < run.last {
+    contains_through(outer, inner, wording.filled(:range, [first, last]))
+  }
+}
+
+proof fn group_numbers_show_run(group: [Run], wording: Wording, run: Run) {
+  require group.has(run)
+
+  claim shows_numbers(group_numbers(group, wording), run, wording)
+
+  numbers = group_numbers(group, wording)
+  items = group.flat_map(each => run_words(each, wording))
+  prove every item in run_words(run, wording) { items.has(item) }
+  prove every at in 0..items.size { numbers.contains(items[at]) } by {
+    list_contains(items, :last_number, wording, at)
+  }
+
+  if run.first + 1 < run.last {
+    ends: List<List<u8>> = [digits(first_place(run)), digits(last_place(run))]
+    range = wording.filled(:range, ends)
+    wording.shows_value(:range, ends, 0)
+    wording.shows_value(:range, ends, 1)
+    contains_sides(range, [])
+    numbers_show_through(numbers, range, run, wording)
+  }
+}
+
+proof fn group_shows_run(words: [u8], group: [Run], names_main: Bool, wording: Wording, run: Run) {
+  require is_in_group(run, group), words.contains(group_words(group, names_main, wording))
+
+  claim shows_numbers(words, run, wording)
+  claim if names_main {
+    any numbers: Words {
+      shows_numbers(numbers.bytes, run, wording) and says_where(words, numbers.bytes, run, wording)
+    }
+  }
+
+  numbers = group_numbers(group, wording)
+  group_numbers_show_run(group, wording, run)
+  is_plural = group.size > 1 or group[0].first < group[0].last
+  noun: Phrase = if run.parent.is_empty() {
+    if is_plural { :appendices } else { :appendix }
+  } else {
+    if is_plural { :clauses } else { :clause }
+  }
+
+  named = wording.filled(noun, [numbers])
+  wording.shows_value(noun, [numbers], 0)
+  numbers_show_through(named, numbers, run, wording)
+
+  whole = group_words(group, names_main, wording)
+  contains_sides(named, [])
+  wording.shows_value(:in_main, [named], 0)
+  wording.shows_value(:in_appendix, [named, digits([run.parent.first() else 0])], 0)
+  numbers_show_through(whole, named, run, wording)
+  numbers_show_through(words, whole, run, wording)
+
+  inner = Words { bytes: if run.parent.is_empty() { numbers } else { named } }
+  prove if names_main {
+    shows_numbers(inner.bytes, run, wording) and says_where(words, inner.bytes, run, wording)
+  }
+}
