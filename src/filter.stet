@@ -1,5 +1,7 @@
 // Takes a contract a line at a time, and gives each part back as soon as its numbers are known.
 
+part filter_spec
+
 import ./markup { Piece, Reference }
 import ./mistakes { Mistake }
 import ./outline { Outline, Place }
@@ -156,6 +158,7 @@ fn resolve(pending: Pending, places: Map<Text, Place>) -> Output {
 
 // The words to print, followed by a marker for each mistake.
 pub fn Output.text(self, wording: Wording) -> Text {
+  claim result == words_for(self, wording)
   claim every mistake in @mistakes { result.contains(mistake.marker()) }
 
   var text = match @content {
@@ -164,7 +167,10 @@ pub fn Output.text(self, wording: Wording) -> Text {
     :citation(citation) => phrasing.citation_text(citation, wording)
   }
 
-  for mistake in @mistakes {
+  for at, mistake in @mistakes {
+    invariant text == with_markers(content_words(@content, wording), @mistakes[..at])
+    invariant every done in @mistakes[..at] { text.contains(done.marker()) }
+
     if not text.is_empty() { text.add(" ") }
     text.add(mistake.marker())
   }

@@ -12,6 +12,9 @@ pub type Mistake =
 
 // Markers don't come from the wording table, so that no table can tone them down.
 pub fn Mistake.marker(self) -> Text {
+  claim result.starts_with("[!!! ") and result.ends_with(" !!!]")
+  claim if self is :missing_clause(label) { result.contains(label) }
+
   match self {
     :missing_clause(label) => "[!!! MISSING CLAUSE: {label} !!!]"
     :duplicate_label(label) => "[!!! DUPLICATE LABEL: {label} !!!]"
