@@ -1,6 +1,6 @@
 // Takes a contract a line at a time, and gives each part back as soon as its numbers are known.
 
-part filter_spec
+part filter_spec, proofs/filter
 
 import ./markup { Piece, Reference }
 import ./mistakes { Mistake }
@@ -24,7 +24,20 @@ pub type Filter {
   // How many of the first held reference's labels have been found. Without it, a long list would
   // be searched from its start after every line.
   found: Size = 0,
+
+  // Every piece that has come in, and every part that has gone out.
+  pub readonly pieces: ProofOnly<List<Piece>> = proof_only([]),
+  pub readonly parts: ProofOnly<List<Output>> = proof_only([]),
 }
+  // Each piece has either gone out as the right part, or is waiting in the queue.
+  claim @parts.size + @held.size == @pieces.size
+  claim every at in 0..@parts.size { is_part_for(@parts[at], @pieces, at) }
+  claim every at in 0..@held.size { is_held_for(@held[at], @pieces[..@parts.size + at + 1]) }
+  claim is_outline_of(@outline, @pieces)
+
+  // No clause is called missing while it may still come.
+  claim @has_ended or every at in 0..@parts.size { has_targets(@pieces[at], @pieces) }
+
   claim match @held.first() {
     some(:pending(pending)) => @found <= pending.reference.labels.size
       and every at in 0..@found { @outline.places.has(pending.reference.labels[at]) }
@@ -43,12 +56,29 @@ pub fn Filter.new() -> Filter { Filter {} }
 pub fn Filter.add_line(edit self, bytes: [u8]) {
   require not @has_ended
 
+  claim @pieces == old @pieces + markup.parse_line(bytes) and @parts == old @parts
+
   @line += 1
-  for piece in take markup.parse_line(bytes) { @add_piece(piece) }
+  pieces = markup.parse_line(bytes)
+  spec earlier = @pieces
+  spec added = pieces
+  for at, piece in take pieces {
+    invariant @pieces == earlier + added[..at] and not @has_ended
+
+    @add_piece(piece)
+  }
 }
 
 fn Filter.add_piece(edit self, take piece: Piece) {
+  proved require not @has_ended
+
+  claim @pieces == old @pieces + [piece] and @parts == old @parts and not @has_ended
+
   line = @line
+  spec earlier = @pieces
+  spec added = piece
+  @pieces = proof_only(@pieces + [piece])
+  prove @pieces[..earlier.size] == earlier
   held: Held = match take piece {
     :text(text) => :ready(Output { line, content: :text(text) })
     :mistake(mistake) => :ready(Output { line, content: :text(""), mistakes: [mistake] })
@@ -57,6 +87,15 @@ fn Filter.add_piece(edit self, take piece: Piece) {
       :pending(Pending { line, reference, is_from_appendix: @outline.latest[0] != 0 })
   }
 
+  prove is_outline_of(@outline, @pieces)
+  prove is_held_for(held, @pieces)
+  prove every at in 0..@parts.size {
+    is_part_for(@parts[at], @pieces, at) and has_targets(@pieces[at], @pieces)
+  } by {
+    part_stays_right(@parts[at], earlier, at, added)
+  }
+
+  prove every at in 0..=earlier.size { @pieces[..at] == earlier[..at] }
   @held.push_back(held)
 }
 
@@ -95,7 +134,13 @@ pub fn Filter.release(edit self) -> Output? {
       and any label in pending.reference.labels { not @outline.places.has(label) }
   }
 
+  claim if result is none {
+    @parts.size == @pieces.size or (not @has_ended and is_blocked(@parts.size, @pieces))
+  }
+
   // Parts leave in the order that they came, and none is lost.
+  claim @pieces == old @pieces
+  claim @parts == old @parts + if result is some(output) { [output] } else { [] }
   claim @held.into_list() == (old @held).into_list()[if result is none { 0 } else { 1 }..]
   claim if result is some(output) {
     match (old @held)[0] {
@@ -113,10 +158,15 @@ pub fn Filter.release(edit self) -> Output? {
   }
 
   @found = 0
-  match try @held.pop_front() {
+  output = match try @held.pop_front() {
     :ready(output) => output
     :pending(pending) => resolve(pending, @outline.places)
   }
+
+  prove is_part_for(output, @pieces, @parts.size)
+  prove @has_ended or has_targets(@pieces[@parts.size], @pieces)
+  @parts = proof_only(@parts + [output])
+  output
 }
 
 // The output cites just the places that the labels name, and marks each label that names none.

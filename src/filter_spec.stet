@@ -3,6 +3,105 @@
 
 part of filter
 
+// The place of the last heading among the pieces.
+spec fn latest_place(pieces: [Piece]) -> [Int] {
+  claim result.size >= 1
+
+  last = pieces.last() else return [0]
+  before = latest_place(pieces[..pieces.size - 1])
+  if last is :heading(heading) { next_place(before, heading.level) } else { before }
+}
+
+// A heading keeps the numbers above its level, and counts on by one at its own.
+spec fn next_place(before: [Int], level: Size) -> [Int] {
+  range_list(0, level + 1).map(at => (before.get(at) else 0) + if at == level { 1 } else { 0 })
+}
+
+// The place of the first heading that has the label.
+spec fn target(pieces: [Piece], label: [u8]) -> [Int]? {
+  last = pieces.last() else return none
+  if target(pieces[..pieces.size - 1], label) is some(place) { return place }
+  if last is :heading(heading) and heading.label == label { latest_place(pieces) } else { none }
+}
+
+spec fn has_targets(piece: Piece, pieces: [Piece]) -> Bool {
+  if piece is :reference(reference) {
+    every label in reference.labels { target(pieces, label) is not none }
+  }
+}
+
+// Whether pieces[at] refers to a clause that hasn't come.
+pub spec fn is_blocked(at: Int, pieces: [Piece]) -> Bool {
+  pieces.get(at) is some(piece) and not has_targets(piece, pieces)
+}
+
+// Whether the part is what has to come out for pieces[at].
+pub spec fn is_part_for(part: Output, pieces: [Piece], at: Int) -> Bool {
+  if not (0 <= at < pieces.size) { return false }
+  :reference(reference) = pieces[at] else return is_ready_for(part, pieces[..at + 1])
+  part.content is :citation(citation)
+    and cites_targets(citation.runs, reference.labels, pieces)
+    and ranges.are_in_order(citation.runs)
+    and ranges.are_joined(citation.runs)
+    and citation.is_from_appendix == (latest_place(pieces[..at])[0] != 0)
+    and citation.is_capitalized == reference.is_capitalized
+    and marks_missing(part.mistakes, reference.labels, pieces)
+}
+
+spec fn cites_targets(runs: [ranges.Run], labels: [Text], pieces: [Piece]) -> Bool {
+  every place: Place {
+    ranges.any_includes(runs, place) == any label in labels { target(pieces, label) == place }
+  }
+}
+
+spec fn marks_missing(mistakes: [Mistake], labels: [Text], pieces: [Piece]) -> Bool {
+  (every label in labels {
+    mistakes.has(:missing_clause(label)) == (target(pieces, label) is none)
+  }) and every mistake in mistakes { mistake is :missing_clause(label) and labels.has(label) }
+}
+
+// Whether the part is what has to come out for the last piece, if that needs no later ones.
+spec fn is_ready_for(part: Output, pieces: [Piece]) -> Bool {
+  last = pieces.last() else return false
+  earlier = pieces[..pieces.size - 1]
+  match last {
+    :text(text) => part.content == :text(text) and part.mistakes.is_empty()
+    :mistake(mistake) => part.content == :text("") and part.mistakes == [mistake]
+    :heading(heading) => part.content is :number(place)
+      and place == latest_place(pieces)
+      and part.mistakes == heading_mistakes(
+        heading,
+        latest_place(earlier),
+        heading.label is some(label) and target(earlier, label) is not none,
+      )
+    :reference(_) => false
+  }
+}
+
+spec fn heading_mistakes(heading: markup.Heading, before: [Int], is_taken: Bool) -> [Mistake] {
+  skipped: List<Mistake> = if heading.level > before.size { [:skipped_level] } else { [] }
+  if is_taken and heading.label is some(label) {
+    skipped + [:duplicate_label(label)]
+  } else {
+    skipped
+  }
+}
+
+// Whether this is what the queue holds for the last piece.
+spec fn is_held_for(held: Held, pieces: [Piece]) -> Bool {
+  last = pieces.last() else return false
+  match held {
+    :ready(part) => is_ready_for(part, pieces)
+    :pending(pending) => last == :reference(pending.reference)
+      and pending.is_from_appendix == (latest_place(pieces[..pieces.size - 1])[0] != 0)
+  }
+}
+
+spec fn is_outline_of(outline: Outline, pieces: [Piece]) -> Bool {
+  outline.latest == latest_place(pieces)
+    and every label: Text { outline.places.get(label) == target(pieces, label) }
+}
+
 // All that's printed for one part.
 spec fn words_for(output: Output, wording: Wording) -> [u8] {
   with_markers(content_words(output.content, wording), output.mistakes)
