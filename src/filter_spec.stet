@@ -19,6 +19,9 @@ spec fn next_place(before: [Int], level: Size) -> [Int] {
 
 // The place of the first heading that has the label.
 spec fn target(pieces: [Piece], label: [u8]) -> [Int]? {
+  claim (result is not none)
+    == any piece in pieces { piece is :heading(heading) and heading.label == label }
+
   last = pieces.last() else return none
   if target(pieces[..pieces.size - 1], label) is some(place) { return place }
   if last is :heading(heading) and heading.label == label { latest_place(pieces) } else { none }
@@ -35,8 +38,13 @@ pub spec fn is_blocked(at: Int, pieces: [Piece]) -> Bool {
   pieces.get(at) is some(piece) and not has_targets(piece, pieces)
 }
 
+// Each piece has its part, in the same order.
+pub spec fn are_parts_for(parts: [Output], pieces: [Piece]) -> Bool {
+  parts.size == pieces.size and every at in 0..parts.size { is_part_for(parts[at], pieces, at) }
+}
+
 // Whether the part is what has to come out for pieces[at].
-pub spec fn is_part_for(part: Output, pieces: [Piece], at: Int) -> Bool {
+spec fn is_part_for(part: Output, pieces: [Piece], at: Int) -> Bool {
   if not (0 <= at < pieces.size) { return false }
   :reference(reference) = pieces[at] else return is_ready_for(part, pieces[..at + 1])
   part.content is :citation(citation)
@@ -119,4 +127,29 @@ spec fn with_markers(words: [u8], mistakes: [Mistake]) -> [u8] {
   last = mistakes.last() else return words
   before = with_markers(words, mistakes[..mistakes.size - 1])
   if before.size == 0 { last.marker() } else { before + " " + last.marker() }
+}
+
+// All of the markup was read, and every label that's cited is on a heading.
+pub spec fn is_sound(pieces: [Piece]) -> Bool {
+  every piece in pieces {
+    match piece {
+      :text(_) | :heading(_) => true
+      :mistake(_) => false
+      :reference(reference) => every label in reference.labels {
+        any other in pieces { other is :heading(heading) and heading.label == label }
+      }
+    }
+  }
+}
+
+pub proof fn unmarked_is_sound(parts: [Output], pieces: [Piece]) {
+  require are_parts_for(parts, pieces), every part in parts { part.mistakes.is_empty() }
+
+  claim is_sound(pieces)
+
+  prove every at in 0..pieces.size {
+    is_part_for(parts[at], pieces, at)
+      and pieces[at] is not :mistake(_)
+      and has_targets(pieces[at], pieces)
+  }
 }
