@@ -2,46 +2,81 @@
 // The model is written from README.md, and calls none of the program's code.
 
 import ./filter { Filter }
-import ./samples { swedish }
+import ./samples { english, swedish }
 
-// The nth heading is labeled hn, so a reference to a heading that isn't there is to an omitted one.
+// The nth heading's own label is hn, so a reference to a heading that isn't there is to an omitted
+// one.
 type Target = Int where 0 <= it < 10
 type Targets = List<Target> where it.size > 0
-type Line = appendix | clause | subclause | subsubclause | prose | cite(Targets)
+data Cite { targets: Targets, is_capitalized: Bool = false }
+type Kind = appendix | clause | subclause | subsubclause | prose
+type Label = own | own_at_end | unlabeled | borrowed(Target)
+data Line { kind: Kind, label: Label = :own, cites: List<Cite> = [] }
+
+table Language | heading: Str | clause: Str | clauses: Str | appendix: Str | appendices: Str {
+  sv           | "Bilaga"     | "punkt"     | "punkterna"  | "bilaga"      | "bilagorna"
+  en           | "Appendix"   | "clause"    | "clauses"    | "Appendix"    | "Appendices"
+}
 
 // An appendix's own heading has the count of appendices as its number.
-data Entry { line: Int, is_appendix: Bool, appendix: Int, prefix: Text, count: Int, printed: Text }
+data Entry {
+  line: Int,
+  label: Int?,
+  is_appendix: Bool,
+  appendix: Int,
+  prefix: Text,
+  count: Int,
+  printed: Text,
+}
 
 fn Entry.number(self) -> Text { "{@prefix}{@count}" }
+
+fn label_of(line: Line, earlier_headings: Int) -> Int? {
+  match line.label {
+    :own | :own_at_end => earlier_headings
+    :unlabeled => none
+    :borrowed(target) => target
+  }
+}
+
+fn entry_named(label: Int, entries: [Entry]) -> Entry? {
+  entries.first_where(entry => entry.label == label)
+}
 
 fn source_lines(lines: [Line]) -> List<Text> {
   var source = List<Text>(), headings = 0
   for line in lines {
-    start = match line {
-      :appendix => "#appendix"
-      :clause => "#"
-      :subclause => "##"
-      :subsubclause => "###"
+    start = match line.kind {
+      :appendix => "#appendix Rubrik"
+      :clause => "# Rubrik"
+      :subclause => "## Rubrik"
+      :subsubclause => "### Rubrik"
       :prose => "Text"
-      :cite(targets) => "Se [[{targets.map(target => "h{target}").join(", ")}]]"
     }
 
-    if start.starts_with("#") {
-      source.push("{start} Rubrik \{#h{headings}}\n")
-      headings += 1
-    } else {
-      source.push("{start}.\n")
+    var cites = "", label = ""
+    for cite in line.cites {
+      labels = cite.targets.map(target => "h{target}").join(", ")
+      cites.add(" se [[{if cite.is_capitalized { "^" } else { "" }}{labels}]]")
     }
+
+    if line.kind is not :prose {
+      if label_of(line, headings) is some(name) { label = " \{#h{name}}" }
+      headings += 1
+    }
+
+    is_at_end = line.label is :own_at_end
+    source.push(if is_at_end { "{start}{cites}{label}\n" } else { "{start}{label}{cites}\n" })
   }
 
   source
 }
 
-fn entries_of(lines: [Line]) -> List<Entry> {
+fn entries_of(lines: [Line], language: Language) -> List<Entry> {
   var entries = List<Entry>(), appendix = 0, a = 0, b = 0, c = 0, depth = 0
   for at, line in lines {
     var prefix = "", count = 0, level = 0
-    match line {
+    match line.kind {
       :appendix => {
         appendix += 1
         a = 0
@@ -69,13 +104,19 @@ fn entries_of(lines: [Line]) -> List<Entry> {
         count = c
         level = 3
       }
-      :prose | :cite(_) => continue
+      :prose => continue
     }
 
-    var printed = if level == 0 { "Bilaga {count}" } else { "{prefix}{count}" }
+    var printed = if level == 0 { "{language.heading} {count}" } else { "{prefix}{count}" }
     if level > depth + 1 { printed.add(" [!!! SKIPPED LEVEL !!!]") }
     depth = level
-    entries.push(Entry { line: at, is_appendix: level == 0, appendix, prefix, count, printed })
+    label = label_of(line, entries.size)
+    if label is some(name) and entry_named(name, entries) is not none {
+      printed.add(" [!!! DUPLICATE LABEL: h{name} !!!]")
+    }
+
+    is_appendix = level == 0
+    entries.push(Entry { line: at, label, is_appendix, appendix, prefix, count, printed })
   }
 
   entries
@@ -94,7 +135,7 @@ fn joined(items: [Text], word: Str) -> Text {
   text
 }
 
-fn numbers_of(group: [Entry]) -> Text {
+fn numbers_of(group: [Entry], language: Language) -> Text {
   var items = List<Text>(), at = 0
   while at < group.size {
     var size = 1
@@ -109,77 +150,104 @@ fn numbers_of(group: [Entry]) -> Text {
     at += size
   }
 
-  joined(items, "och")
+  joined(items, if language is :sv { "och" } else { "and" })
 }
 
-fn reference_text(targets: [Target], entries: [Entry], is_in_appendix: Bool) -> Text {
-  var cited = List<Entry>()
-  for at, entry in entries {
-    if targets.any(target => target == at) { cited.push(entry) }
+fn group_text(group: [Entry], is_bare: Bool, language: Language) -> Text {
+  numbers = numbers_of(group, language)
+  if group[0].is_appendix {
+    return "{if group.size == 1 { language.appendix } else { language.appendices }} {numbers}"
   }
 
+  clauses = "{if group.size == 1 { language.clause } else { language.clauses }} {numbers}"
+  if is_bare { return clauses }
+  match (language, group[0].appendix) {
+    (:sv, 0) => "{clauses} i huvudavtalet"
+    (:en, 0) => "{clauses} of the main agreement"
+    (:sv, appendix) => "{clauses} i bilaga {appendix}"
+    (:en, appendix) => "{clauses} of Appendix {appendix}"
+  }
+}
+
+fn reference_text(cite: Cite, entries: [Entry], is_in_appendix: Bool, language: Language) -> Text {
+  cited = entries.filter(entry => cite.targets.any(target => entry_named(target, entries) == entry))
   is_bare = not is_in_appendix and cited.all(entry => entry.appendix == 0)
   groups = cited
     .chunks_by(entry => if entry.is_appendix { -1 } else { entry.appendix })
-    .map(group => {
-      if group[0].is_appendix {
-        return "{if group.size == 1 { "bilaga" } else { "bilagorna" }} {numbers_of(group)}"
-      }
+    .map(group => group_text(group, is_bare, language))
 
-      clauses = "{if group.size == 1 { "punkt" } else { "punkterna" }} {numbers_of(group)}"
-      if is_bare { return clauses }
-      if group[0].appendix == 0 { return "{clauses} i huvudavtalet" }
-      "{clauses} i bilaga {group[0].appendix}"
-    })
+  var words = List<Text>()
+  if not cited.is_empty() {
+    text = joined(groups, if language is :sv { "samt" } else { "and" })
+    words.push(if cite.is_capitalized { text[..1].upper_ascii() + text[1..] } else { text })
+  }
 
-  var words: List<Text> = if cited.is_empty() { [] } else { [joined(groups, "samt")] }
-  for target in targets {
-    if target >= entries.size { words.push("[!!! MISSING CLAUSE: h{target} !!!]") }
+  for target in cite.targets {
+    if entry_named(target, entries) is none { words.push("[!!! MISSING CLAUSE: h{target} !!!]") }
   }
 
   words.join(" ")
 }
 
 // All that should be out once `read_count` lines have been read. One more means the end of input.
-fn expected_output(lines: [Line], read_count: Int) -> Text {
-  entries = entries_of(lines)
+fn expected_output(lines: [Line], read_count: Int, language: Language) -> Text {
+  entries = entries_of(lines, language)
   var text = ""
   for at, line in lines.first_items(read_count) {
-    if entries.first_where(entry => entry.line == at) is some(entry) {
-      text.add("{entry.printed} Rubrik\n")
-    } else if line is :cite(targets) {
-      text.add("Se ")
-      have_come =
-        targets.all(target => entries.get(target) is some(entry) and entry.line < read_count)
-      if not have_come and read_count <= lines.size { break }
-      is_in_appendix = lines[..at].has(:appendix)
-      text.add("{reference_text(targets, entries, is_in_appendix)}.\n")
-    } else {
-      text.add("Text.\n")
+    heading = entries.first_where(entry => entry.line == at)
+    text.add(if heading is some(entry) { "{entry.printed} Rubrik" } else { "Text" })
+    is_in_appendix = lines[..at + 1].any(earlier => earlier.kind is :appendix)
+    for cite in line.cites {
+      text.add(" se ")
+      have_come = cite.targets.all(
+        target => entry_named(target, entries) is some(entry) and entry.line < read_count
+      )
+      if not have_come and read_count <= lines.size { return text }
+      text.add(reference_text(cite, entries, is_in_appendix, language))
     }
+
+    text.add("\n")
   }
 
   text
 }
 
-fn expect_same_as_model(lines: [Line]) {
-  wording = swedish()
+fn expect_same_as_model(lines: [Line], language: Language) {
+  wording = if language is :sv { swedish() } else { english() }
   source = source_lines(lines)
   var filter = Filter.new(), printed = ""
   for at in 0..=lines.size {
     if source.get(at) is some(line) { filter.add_line(line) } else { filter.end() }
     while filter.release() is some(output) { printed.add(output.text(wording)) }
-    expect printed == expected_output(lines, at + 1)
+    expect printed == expected_output(lines, at + 1, language)
   }
 }
 
-test "after every line, just what the model says has come out" (lines: List<Line>) {
-  expect_same_as_model(lines)
+test "after every line, just what the model says has come out" (
+  lines: List<Line>,
+  language: Language,
+) {
+  expect_same_as_model(lines, language)
+}
+
+// Most random contracts cite an omitted clause early on, and then hold all the rest.
+test "so it has when every clause that's cited exists" (lines: List<Line>, language: Language) {
+  labels = entries_of(lines, language).filter_map(entry => Target.of(try entry.label))
+  var whole = copy lines
+  for edit line in whole {
+    if labels.is_empty() { line.cites.clear() }
+    for edit cite in line.cites {
+      cite.targets = cite.targets.map(target => labels[target % labels.size])
+    }
+  }
+
+  expect_same_as_model(whole, language)
 }
 
 // Random references seldom cite three neighbors, so this tries every choice of clauses.
 test "every list of clauses from one contract matches the model" {
-  headings: [Line] = [
+  language = each(Language.all)
+  kinds: [Kind] = [
     :clause,
     :clause,
     :subclause,
@@ -192,12 +260,14 @@ test "every list of clauses from one contract matches the model" {
     :appendix,
   ]
 
+  headings = kinds.map(kind => Line { kind })
   for chosen in 1..1024 {
     var targets = List<Target>()
     for target in reverse 0..10 {
       if ((chosen >> target) & 1) == 1 { targets.push(target) }
     }
 
-    expect_same_as_model([Line.cite(targets)] + headings + [Line.cite(targets)])
+    citing = Line { kind: :prose, cites: [Cite { targets }] }
+    expect_same_as_model([citing] + headings + [citing], language)
   }
 }
