@@ -20,7 +20,7 @@
 - A repeated label keeps pointing to its first heading.
 - A skipped level is numbered 0, as in 2.0.1.
 - A heading may be indented. Any other line that starts with `#` is a mistake, so that a mistyped heading can't go unnumbered.
-- The spaces before a label are removed with it, unless text follows the label directly.
+- The spaces and tabs before a label are removed with it, unless text follows the label directly.
 - Labels match whether å, ä and ö are stored as one character or two.
 - Line endings, a missing last newline and byte order marks are kept. Bytes that aren't UTF-8 become U+FFFD.
 - Markers and messages are in English, whatever the table says.

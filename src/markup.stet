@@ -12,6 +12,7 @@ pub type Piece = text(Text) | heading(Heading) | reference(Reference) | mistake(
 const markup_starts = ascii_set("\\[\{")
 const brackets = ascii_set("[]")
 const braces = ascii_set("\{}")
+const blanks = ascii_set(" \t")
 
 // The line includes its line ending, if it has one.
 pub fn parse_line(bytes: [u8]) -> List<Piece> {
@@ -112,7 +113,7 @@ fn Parser.read_label(edit self) {
   @skip(body.size + 3)
 
   // The space before the label goes too, unless it's all that keeps two words apart.
-  if is_at_word_end(@rest) { @text.truncate(@text.trim_end().size) }
+  if is_at_word_end(@rest) { @text.truncate(@text.trim_end_chars(blanks).size) }
 }
 
 // Returns the text before `close`. Giving up at the first delimiter keeps a line that's full of

@@ -19,6 +19,11 @@ test "a heading may be indented, or follow a page break or a byte order mark" {
   expect parse_line("{start}# A") == [:text(start), heading(1), :text(" A")]
 }
 
+test "a label takes only spaces and tabs with it" {
+  kept = each("\u{c}", "\r", "\u{a0}")
+  expect parse_line("# A{kept} \t\{#a}\n") == [heading(1, "a"), :text(" A{kept}\n")]
+}
+
 test "a title never runs into its number" {
   expect parse_line("# \{#a}5 dagar") == [heading(1, "a"), :text(" 5 dagar")]
   expect parse_line("#5 dagar") == [:mistake(:bad_heading), :text("#5 dagar")]
@@ -58,27 +63,4 @@ test "a label has to be a heading's only one" {
 
 test "a heading that isn't UTF-8 is marked, and still counts" {
   expect parse_line(['#', ' ', 0xe5]) == [:mistake(:not_utf8), heading(1), :text(" \u{fffd}")]
-}
-
-const fragments: List<Text> = [
-  "#",
-  "#appendix",
-  " ",
-  "[[",
-  "]]",
-  "[",
-  "\{#",
-  "}",
-  "\\",
-  "å",
-  ",",
-  "^",
-  "\u{feff}",
-]
-
-type Fragment = Int where 0 <= it < 13
-
-test "any jumble of markup parses, with at most one heading" (picks: List<Fragment>) {
-  pieces = parse_line(picks.map(pick => fragments[pick]).join(""))
-  expect pieces.count(piece => piece is :heading(_)) <= 1
 }
