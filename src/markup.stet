@@ -16,14 +16,29 @@ const blanks = ascii_set(" \t")
 
 // The line includes its line ending, if it has one.
 pub fn parse_line(bytes: [u8]) -> List<Piece> {
+  claim if not is_utf8(bytes) { result.has(:mistake(:not_utf8)) }
+
+  // A line that can't have any markup is passed on whole.
+  claim if is_utf8(bytes) and is_plain(bytes) { result is [:text(text)] and text == bytes }
+
   line = bytes.utf8() else return [Piece.mistake(:not_utf8)] + parse_text(bytes.utf8_lossy())
   parse_text(line)
 }
 
+spec fn is_plain(line: [u8]) -> Bool {
+  line.size > 0 and not line.has('#') and not line.contains("[[")
+}
+
 fn parse_text(line: Str) -> List<Piece> {
+  claim if is_plain(line) { result is [:text(text)] and text == line }
+
   var parser = Parser { rest: line }
   parser.read_start()
   while parser.rest.find_in(markup_starts) is some(at) {
+    invariant if is_plain(line) {
+      parser.pieces.is_empty() and parser.text + parser.rest == line
+    }
+
     parser.keep(at)
     parser.read_markup()
   }
