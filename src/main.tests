@@ -1,5 +1,5 @@
 // These tests run the real main on a simulated machine.
-import server/scenarios { CommandResult, becomes_true, run_command, start_command }
+import server/scenarios { CommandResult, becomes_true, run_command, start_command, write_file }
 import ./samples { table_text }
 
 const contract = "# Pris \{#pris}\nSe [[b, pris]].\n#appendix Lista\n# Varor \{#b}\n"
@@ -33,6 +33,34 @@ test "text without markup comes out byte for byte" with scenarios {
   })
 }
 
+type Scrap = word | space | line_feed | carriage_return | byte_order_mark | long_word | reference
+
+// The proofs start at the lines that were read, so this checks that those are the whole input.
+test "text around references comes out byte for byte" (scraps: List<Scrap>) with scenarios {
+  var input = "", expected = ""
+  for scrap in scraps {
+    text: Text = match scrap {
+      :word => "år"
+      :space => " "
+      :line_feed => "\n"
+      :carriage_return => "\r"
+      :byte_order_mark => "\u{feff}"
+      :long_word => "å".repeat(2047)  // The first read ends at 4,096 bytes.
+      :reference => "[[a]]"
+    }
+
+    input.add(text)
+    expected.add(if scrap is :reference { "punkt 1" } else { text })
+  }
+
+  with_tool(() => {
+    expect run_command("-w w.csv", input: "# \{#a}\n{input}")
+      == CommandResult { stdout: "1\n{expected}" }
+    write_file("in", "{input}\n# \{#a}")
+    expect run_command("-w w.csv in") == CommandResult { stdout: "{expected}\n1" }
+  })
+}
+
 test "an omitted clause leaves a marker, and the run fails" with scenarios {
   with_tool(() => {
     expect run_command("-w w.csv", input: "# A\nSe [[vite]].\n# B\n") == CommandResult {
@@ -51,6 +79,20 @@ test "every other mistake leaves a marker, and the run fails" with scenarios {
       expect result.exit_code == 1 and result.stdout.count("[!!! ") == 1
       expect result.stderr.starts_with("clauses: line ") and result.stderr.count("\n") == 1
     }
+  })
+}
+
+test "held mistakes are reported in order, each with its own line" with scenarios {
+  with_tool(() => {
+    result = run_command("-w w.csv", input: "\n[[x, a, y]]\n## \{#a}\n\n# \{#a} [[x]]\n# B")
+    expect result.exit_code == 1
+    expect result.stderr.lines() == [
+      "clauses: line 2: no clause has the label x",
+      "clauses: line 2: no clause has the label y",
+      "clauses: line 3: this heading has no parent at the level above it",
+      "clauses: line 5: an earlier heading already has the label a",
+      "clauses: line 5: no clause has the label x",
+    ]
   })
 }
 
@@ -75,5 +117,24 @@ test "output flows while the input is still open" with scenarios {
     expect becomes_true(1s, () => process.stdout() == "1 A\nSe punkt 2.\n2 B\n")
     process.close_input()
     expect process.wait_for_exit(1s) == 0
+  })
+}
+
+test "a read or a write that fails isn't taken for the end of the contract" with scenarios {
+  ending = each("", "\n")
+  with_tool(() => {
+    filler = "{"Text. ".repeat(1000)}\n".repeat(3)  // This takes several reads.
+    whole = "1 A\nSe punkt 2.\n{filler}2 B{ending}"
+    write_file("in", "# A\nSe [[b]].\n{filler}# B \{#b}{ending}")
+    result = simulate(only: [:error], () => run_command("-w w.csv in"))
+    if result.stderr.is_empty() {
+      expect result == CommandResult { stdout: whole }
+    } else {
+      // Without its line ending, the last heading takes every read, so if one fails its reference
+      // stays held. A write may fail too, and cut the output anywhere.
+      is_held = ending == "" and not result.stderr.starts_with("clauses: standard output: ")
+      released = if is_held { "1 A\nSe " } else { whole }
+      expect result.exit_code == 2 and released.starts_with(result.stdout)
+    }
   })
 }
