@@ -153,3 +153,18 @@ pub proof fn unmarked_is_sound(parts: [Output], pieces: [Piece]) {
       and has_targets(pieces[at], pieces)
   }
 }
+
+// Two headings in the same part of the contract never print the same digits.
+pub proof fn headings_differ(pieces: [Piece], first: Int, second: Int) {
+  require 0 <= first < second < pieces.size, pieces[second] is :heading(_)
+
+  spec a = latest_place(pieces[..first + 1])
+  spec b = latest_place(pieces[..second + 1])
+  claim a < b
+  claim if a.size == 1 and b.size == 1 { phrasing.digits(a) != phrasing.digits(b) }
+  claim if a.size > 1 and b.size > 1 and a[0] == b[0] { phrasing.digits(a) != phrasing.digits(b) }
+
+  places_rise(pieces[..second + 1], first + 1)
+  prove pieces[..second + 1][..first + 1] == pieces[..first + 1]
+  if a.size > 1 and b.size > 1 and a[0] == b[0] { phrasing.digits_differ(a, b) }
+}

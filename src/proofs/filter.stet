@@ -13,3 +13,27 @@ proof fn part_stays_right(part: Output, pieces: [Piece], at: Int, added: Piece) 
     every label in reference.labels { target(longer, label) == target(pieces, label) }
   }
 }
+
+proof fn places_rise(pieces: [Piece], count: Int) {
+  require 0 <= count < pieces.size
+  decreases pieces.size
+
+  claim latest_place(pieces[..count]) <= latest_place(pieces)
+  claim if pieces.last() is some(:heading(_)) {
+    latest_place(pieces[..count]) < latest_place(pieces)
+  }
+
+  earlier = pieces[..pieces.size - 1]
+  prove earlier[..count] == pieces[..count]
+  if count < earlier.size { places_rise(earlier, count) }
+  if pieces.last() is some(:heading(heading)) {
+    next_place_is_later(latest_place(earlier), heading.level)
+  }
+}
+
+proof fn next_place_is_later(before: [Int], level: Size) {
+  claim before < next_place(before, level)
+
+  shared = min(level, before.size)
+  prove next_place(before, level)[..shared] == before[..shared]
+}
