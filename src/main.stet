@@ -25,7 +25,9 @@ fn main() -> u8 {
   claim if result == 0 { released_no_mistake() }
   claim if result == exit_mistakes { not released_no_mistake() }
 
-  // Unless the run broke off, the right part was released for every piece that was parsed.
+  // Unless the run broke off or only gave help, it read to the end of the input, and released the
+  // right part for every piece.
+  claim if result != exit_trouble { (last read_whole_line returned none) or cli.report called }
   claim if result != exit_trouble { are_parts_for(released_parts(), parsed_pieces()) }
 
   // A run never succeeds with a reference to an omitted clause, or with markup that wasn't read.
