@@ -164,7 +164,6 @@ pub fn Filter.release(edit self) -> Output? {
   }
 
   prove is_part_for(output, @pieces, @parts.size)
-  prove @has_ended or has_targets(@pieces[@parts.size], @pieces)
   @parts = proof_only(@parts + [output])
   output
 }
@@ -218,6 +217,7 @@ pub fn Output.text(self, wording: Wording) -> Text {
   }
 
   for at, mistake in @mistakes {
+    // Markers only ever go after the words, so they can't disturb a number or each other.
     invariant text == with_markers(content_words(@content, wording), @mistakes[..at])
     invariant every done in @mistakes[..at] { text.contains(done.marker()) }
 

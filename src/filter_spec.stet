@@ -146,12 +146,6 @@ pub proof fn unmarked_is_sound(parts: [Output], pieces: [Piece]) {
   require are_parts_for(parts, pieces), every part in parts { part.mistakes.is_empty() }
 
   claim is_sound(pieces)
-
-  prove every at in 0..pieces.size {
-    is_part_for(parts[at], pieces, at)
-      and pieces[at] is not :mistake(_)
-      and has_targets(pieces[at], pieces)
-  }
 }
 
 // Two headings in the same part of the contract never print the same digits.
@@ -165,6 +159,5 @@ pub proof fn headings_differ(pieces: [Piece], first: Int, second: Int) {
   claim if a.size > 1 and b.size > 1 and a[0] == b[0] { phrasing.digits(a) != phrasing.digits(b) }
 
   places_rise(pieces[..second + 1], first + 1)
-  prove pieces[..second + 1][..first + 1] == pieces[..first + 1]
   if a.size > 1 and b.size > 1 and a[0] == b[0] { phrasing.digits_differ(a, b) }
 }

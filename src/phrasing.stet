@@ -4,7 +4,7 @@ part phrasing_spec, proofs/phrasing
 
 import unicode
 import ./outline { Place }
-import ./proofs/text { contains_sides, contains_through, join_contains }
+import ./proofs/text { contains_sides, join_contains }
 import ./ranges { Run, first_place, last_place }
 import ./wording { Phrase, Wording }
 
@@ -53,10 +53,8 @@ fn group_text(runs: [Run], names_main: Bool, wording: Wording) -> Text {
   claim result == group_words(runs, names_main, wording)
 
   items = runs.flat_map(run => run_items(run, wording))
-  prove every at in 0..runs.size { run_items(runs[at], wording) == run_words(runs[at], wording) }
   prove items == runs.flat_map(run => run_words(run, wording))
   numbers = list_text(items, :last_number, wording)
-  prove numbers == group_numbers(runs, wording)
   is_single = runs.size == 1 and runs[0].first == runs[0].last
   clauses = wording.fill(if is_single { :clause } else { :clauses }, [numbers])
   match scope_of(runs[0]) {

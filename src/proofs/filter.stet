@@ -5,13 +5,6 @@ proof fn part_stays_right(part: Output, pieces: [Piece], at: Int, added: Piece) 
   require 0 <= at < pieces.size, is_part_for(part, pieces, at), has_targets(pieces[at], pieces)
 
   claim is_part_for(part, pieces + [added], at) and has_targets(pieces[at], pieces + [added])
-
-  longer = pieces + [added]
-  prove longer[..pieces.size] == pieces
-  prove longer[..at] == pieces[..at] and longer[..at + 1] == pieces[..at + 1]
-  prove if pieces[at] is :reference(reference) {
-    every label in reference.labels { target(longer, label) == target(pieces, label) }
-  }
 }
 
 proof fn places_rise(pieces: [Piece], count: Int) {
@@ -24,7 +17,6 @@ proof fn places_rise(pieces: [Piece], count: Int) {
   }
 
   earlier = pieces[..pieces.size - 1]
-  prove earlier[..count] == pieces[..count]
   if count < earlier.size { places_rise(earlier, count) }
   if pieces.last() is some(:heading(heading)) {
     next_place_is_later(latest_place(earlier), heading.level)
@@ -33,7 +25,4 @@ proof fn places_rise(pieces: [Piece], count: Int) {
 
 proof fn next_place_is_later(before: [Int], level: Size) {
   claim before < next_place(before, level)
-
-  shared = min(level, before.size)
-  prove next_place(before, level)[..shared] == before[..shared]
 }

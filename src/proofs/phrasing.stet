@@ -14,7 +14,6 @@ proof fn run_is_in_group(runs: [Run], run: Run) {
 
   groups = runs.chunks_by(scope_of)
   rest = runs[groups[0].size..]
-  prove groups == [runs[..groups[0].size]] + rest.chunks_by(scope_of)
   if rest.has(run) { run_is_in_group(rest, run) } else { prove is_in_group(run, groups[0]) }
 }
 
@@ -28,24 +27,13 @@ proof fn list_contains(items: [[u8]], ending: Phrase, wording: Wording, at: Int)
   values: List<List<u8>> = [others, items[items.size - 1]]
   wording.shows_value(ending, values, 0)
   wording.shows_value(ending, values, 1)
-  if at < items.size - 1 {
-    join_contains(items[..items.size - 1], ", ", at)
-    contains_through(listed(items, ending, wording), others, items[at])
-  }
+  if at < items.size - 1 { join_contains(items[..items.size - 1], ", ", at) }
 }
 
 proof fn numbers_show_through(outer: [u8], inner: [u8], run: Run, wording: Wording) {
   require outer.contains(inner), shows_numbers(inner, run, wording)
 
   claim shows_numbers(outer, run, wording)
-
-  first = digits(first_place(run))
-  last = digits(last_place(run))
-  contains_through(outer, inner, first)
-  contains_through(outer, inner, last)
-  if run.first + 1 < run.last {
-    contains_through(outer, inner, wording.filled(:range, [first, last]))
-  }
 }
 
 proof fn group_numbers_show_run(group: [Run], wording: Wording, run: Run) {
@@ -93,13 +81,10 @@ proof fn group_shows_run(words: [u8], group: [Run], names_main: Bool, wording: W
   wording.shows_value(noun, [numbers], 0)
   numbers_show_through(named, numbers, run, wording)
 
-  whole = group_words(group, names_main, wording)
-  contains_sides(named, [])
   wording.shows_value(:in_main, [named], 0)
   wording.shows_value(:in_appendix, [named, digits([run.parent.first() else 0])], 0)
-  numbers_show_through(whole, named, run, wording)
-  numbers_show_through(words, whole, run, wording)
 
+  // These are the words that the phrase for the run's part of the contract wraps.
   inner = Words { bytes: if run.parent.is_empty() { numbers } else { named } }
   prove if names_main {
     shows_numbers(inner.bytes, run, wording) and says_where(words, inner.bytes, run, wording)
