@@ -40,13 +40,20 @@ A reference to an omitted clause becomes `[!!! MISSING CLAUSE: label !!!]`. A re
 
 ## What's proved, and what's only tested
 
-Proved, for every input:
-- Each heading counts on by one at its level, and no two get the same number in the same part of the contract.
-- A label leads to the number that its heading was given, and keeps it, unless the heading is marked as repeating a label.
-- A reference, once shortened into ranges, includes exactly the clauses that its labels name. Each label that names none is recorded as a mistake.
-- The queue of output gives up its parts in order, loses none, and stalls only at a reference to a clause that may still come.
-- The text for a part has a marker for each of its mistakes, and a run that has released a mistake never exits with 0.
+The proofs start at what the parser makes of each line: its text, heading, references and broken markup. They end at the text that's handed to standard output. They hold for every contract and every table that's accepted:
+- **Numbers.** Each heading counts on by one at its level and prints that number. No two print the same digits in the same part of the contract.
+- **References.** A reference cites exactly the first heading with each of its labels, and prints the same digits as those headings. A clause in an appendix is cited with that appendix's number. One in the main agreement says so if the reference stands in an appendix, or also cites one.
+- **Lists.** A list is in the contract's order, without repeats. Clauses that are next to each other in it, with one parent and consecutive numbers, become one range if there are three or more. A range prints its two ends, and includes nothing that wasn't cited.
+- **Words.** A reference prints the table's phrases with those numbers filled in, and nothing else but commas, a capital and its markers. No table can drop or repeat a placeholder.
+- **Mistakes.** Each omitted clause, repeated label, skipped level and piece of broken markup gets its marker, and nothing else does. A run that finishes exits with 1 if it printed a marker, and otherwise with 0. So it never succeeds with a label that's cited but isn't on a heading.
+- **Nothing is lost.** A run that finishes has read until there were no more lines, parsed each one once, and written all that the parser found, once and in order. A line of UTF-8 without `#` or `[[` is passed on unchanged.
+- **Waiting.** Before each line is read, everything has been written, up to the first reference to a clause that hasn't come.
 
-Only tested: reading the markup and the table, passing each piece to the queue, sorting a list and making its ranges as long as possible, turning numbers and ranges into words, and writing them out promptly. Tests compare the output after every line with a plain model's, and run the program on real pipes and on 300,000 clauses.
+Only tested:
+- **Parsing a line that has markup,** so that its text survives, its label is hidden and no reference is overlooked. Random jumbles of markup, and all the short ones, are compared with a plain model.
+- **Splitting the input into lines, and flushing the output,** on a simulated machine and on real pipes.
+- **Reading the table** and choosing its column. The output after every line is compared with a second model's, in Swedish and English. What a table's words mean isn't checked at all.
+- **That a run does finish,** unless the options or the table are wrong, or reading or writing fails. The proofs don't rule out exit code 2 or a panic. Indexes and arithmetic that aren't proved safe are checked as it runs. The tests include failing reads and writes, and 300,000 clauses.
+- **The messages** on standard error, and their line numbers.
 
 Held text is kept in memory. A 100 MB contract takes under 2 seconds and about 100 MB, or 900 MB if all of it has to be held.
