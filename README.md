@@ -45,12 +45,12 @@ The proofs start at what the parser makes of each line: its text, heading, refer
 - **References.** A reference cites exactly the first heading with each of its labels, and prints the same digits as those headings. A clause in an appendix is cited with that appendix's number. One in the main agreement says so if the reference stands in an appendix, or also cites one.
 - **Lists.** A list is in the contract's order, without repeats. Clauses that are next to each other in it, with one parent and consecutive numbers, become one range if there are three or more. A range prints its two ends, and includes nothing that wasn't cited.
 - **Words.** A reference prints the table's phrases with those numbers filled in, and nothing else but commas, a capital and its markers. No table can drop or repeat a placeholder.
-- **Mistakes.** Each omitted clause, repeated label, skipped level and piece of broken markup gets its marker, and nothing else does. A run that finishes exits with 1 if it printed a marker, and otherwise with 0. So it never succeeds with a label that's cited but isn't on a heading.
+- **Mistakes.** Each reference to an omitted clause, repeated label, skipped level and piece of broken markup gets its marker, and nothing else does. A run that finishes exits with 1 if it printed a marker, and otherwise with 0. So it never succeeds with a label that's cited but isn't on a heading.
 - **Nothing is lost.** A run that finishes has read until there were no more lines, parsed each one once, and written all that the parser found, once and in order. A line of UTF-8 without `#` or `[[` is passed on unchanged.
 - **Waiting.** Before each line is read, everything has been written, up to the first reference to a clause that hasn't come.
 
 Only tested:
-- **Parsing a line that has markup,** so that its text survives, its label is hidden and no reference is overlooked. Random jumbles of markup, and all the short ones, are compared with a plain model.
+- **Parsing a line that has markup,** so that its text survives, its label is hidden and no reference is overlooked. Random jumbles of markup, and every jumble of three fragments, are compared with a plain model.
 - **Splitting the input into lines, and flushing the output,** on a simulated machine and on real pipes.
 - **Reading the table** and choosing its column. The output after every line is compared with a second model's, in Swedish and English. What a table's words mean isn't checked at all.
 - **That a run does finish,** unless the options or the table are wrong, or reading or writing fails. The proofs don't rule out exit code 2 or a panic. Indexes and arithmetic that aren't proved safe are checked as it runs. The tests include failing reads and writes, and 300,000 clauses.
