@@ -82,6 +82,16 @@ test "every other mistake leaves a marker, and the run fails" with scenarios {
   })
 }
 
+test "a reference that touches a digit leaves a marker, and the run fails" with scenarios {
+  with_tool(() => {
+    for after in ["5", ".2"] {
+      result = run_command("-w w.csv", input: "# Pris \{#pris}\nSe [[pris]]{after}\n")
+      expect result.stdout == "1 Pris\nSe punkt 1[!!! JOINED NUMBERS !!!]{after}\n"
+      expect result.exit_code == 1
+    }
+  })
+}
+
 test "held mistakes are reported in order, each with its own line" with scenarios {
   with_tool(() => {
     result = run_command("-w w.csv", input: "\n[[x, a, y]]\n## \{#a}\n\n# \{#a} [[x]]\n# B")

@@ -28,6 +28,10 @@ test "a phrase can't lose, repeat or invent a number" {
     == "clause in sv must have \{number} once, and no other braces"
 }
 
+test "a table that has lost its dashes is refused" {
+  expect refusal(edited("–", "")) == "range in sv would join two numbers into one"
+}
+
 test "a table needs one row for each phrase, and one column for the language" {
   expect refusal("") == "the table is empty"
   expect refusal("phrase,sv\n") == "clause has no row"
