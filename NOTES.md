@@ -4,7 +4,7 @@
 - **Does citing a clause cite its subclauses?** Taken as yes. Clauses 2, 3 and 4 become "2–4" even if there is a 3.1, since 3.1 is part of 3. It doesn't work the other way: 3.1 never stands in for 3, and a range only joins clauses with the same parent.
 - **What do the input and the table look like?** The spec gives no notation, so README.md defines one.
 - **Are appendices numbered or lettered?** Numbered, as in "Bilaga 1".
-- **Is a digit straight after a reference a mistake?** Taken as no, since the text has to come out unchanged and `[[pris]].2` may be meant. But then `[[pris]]5`, say with a footnote's number, reads "punkt 15" and the run succeeds.
+- **May a subclause be cited by hand, as `[[pris]].2`?** Taken as no. It would read "punkt 1.2", which isn't the number on its target and wouldn't follow a renumbering, so it's a mistake, like `[[pris]]5`. Label the subclause instead.
 
 ## Rules that must always hold
 1. Every reference shows the number that is printed on its target, and says which appendix that is in if it could be mistaken.
@@ -26,5 +26,5 @@
 - A line ends at LF or CR LF. A `#` after a lone CR is plain text, and not a heading.
 - Line endings, a missing last newline and byte order marks are kept. Bytes that aren't UTF-8 become U+FFFD.
 - Markers and messages are in English, whatever the table says.
-- The table's words are trusted. Only its rows and placeholders are checked, for the chosen language, before any output.
+- The table's words are trusted. Only its rows, its placeholders and what touches them are checked, for the chosen language, before any output.
 - If reading fails partway, held text isn't printed.

@@ -32,11 +32,13 @@ A label is made of letters, digits and `-_.:`, and case matters.
 
 A list is put in the contract's order, without repeats. Three or more consecutive clauses with the same parent become a range, and so do appendices. A clause in an appendix is always cited with it: "punkt 2 i bilaga 1". One in the main agreement gets "i huvudavtalet" if the reference stands in an appendix, or also cites one.
 
-A reference to an omitted clause becomes `[!!! MISSING CLAUSE: label !!!]`. A repeated label, a skipped level, broken markup and text that isn't UTF-8 get similar markers. Each is reported on standard error with its line, the rest of the contract still comes out, and the run fails.
+A reference can't touch a digit or another reference, even across a full stop, since `[[pris]]5` could read "punkt 15". Put a space between them, or write a footnote's number as `⁵`.
+
+A reference to an omitted clause becomes `[!!! MISSING CLAUSE: label !!!]`. A repeated label, a skipped level, joined numbers, broken markup and text that isn't UTF-8 get similar markers. Each is reported on standard error with its line, the rest of the contract still comes out, and the run fails.
 
 ## The wording table
 
-[wording.csv](wording.csv) has a row for each phrase and a column for each language. `--language` picks the column, and is `sv` by default. Change the words as you like, or add a column, but keep every row and each of its `{placeholders}`. Semicolons may separate the cells, as in a Swedish Excel. `last_number` ends a list of numbers, and `last_group` a list that spans several parts of the contract.
+[wording.csv](wording.csv) has a row for each phrase and a column for each language. `--language` picks the column, and is `sv` by default. Change the words as you like, or add a column, but keep every row and each of its `{placeholders}`. Like a reference, a placeholder can't touch a digit or another placeholder. Semicolons may separate the cells, as in a Swedish Excel. `last_number` ends a list of numbers, and `last_group` a list that spans several parts of the contract.
 
 ## What's proved, and what's only tested
 
@@ -51,6 +53,7 @@ The proofs start at what the parser makes of each line: its text, heading, refer
 
 Only tested:
 - **Parsing a line that has markup,** so that its text survives, its label is hidden and no reference is overlooked. Random jumbles of markup, and every jumble of three fragments, are compared with a plain model.
+- **That a number never runs into the one beside it,** in a contract or in a table. The proofs only say that its digits are there. The tests read the numbers out of the finished text.
 - **Splitting the input into lines, and flushing the output,** on a simulated machine and on real pipes.
 - **Reading the table** and choosing its column. The output after every line is compared with a second model's, in Swedish and English. What a table's words mean isn't checked at all.
 - **That a run does finish,** unless the options or the table are wrong, or reading or writing fails. The proofs don't rule out exit code 2 or a panic. Indexes and arithmetic that aren't proved safe are checked as it runs. The tests include failing reads and writes, and 300,000 clauses.

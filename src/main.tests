@@ -37,8 +37,13 @@ type Scrap = word | space | line_feed | carriage_return | byte_order_mark | long
 
 // The proofs start at the lines that were read, so this checks that those are the whole input.
 test "text around references comes out byte for byte" (scraps: List<Scrap>) with scenarios {
-  var input = "", expected = ""
+  var input = "", expected = "", joined_lines = List<Int>()
   for scrap in scraps {
+    if scrap is :reference and input.ends_with("]]") {
+      expected.add("[!!! JOINED NUMBERS !!!]")
+      joined_lines.push(input.count("\n") + 1)
+    }
+
     text: Text = match scrap {
       :word => "år"
       :space => " "
@@ -55,10 +60,16 @@ test "text around references comes out byte for byte" (scraps: List<Scrap>) with
 
   with_tool(() => {
     expect run_command("-w w.csv", input: "# \{#a}\n{input}")
-      == CommandResult { stdout: "1\n{expected}" }
+      == result_with_joins("1\n{expected}", joined_lines.map(line => line + 1))
     write_file("in", "{input}\n# \{#a}")
-    expect run_command("-w w.csv in") == CommandResult { stdout: "{expected}\n1" }
+    expect run_command("-w w.csv in") == result_with_joins("{expected}\n1", joined_lines)
   })
+}
+
+fn result_with_joins(stdout: Str, lines: [Int]) -> CommandResult {
+  message = "expected a space between a reference and a number or another reference"
+  stderr = lines.map(line => "clauses: line {line}: {message}\n").join("")
+  CommandResult { exit_code: if lines.is_empty() { 0 } else { 1 }, stdout, stderr }
 }
 
 test "an omitted clause leaves a marker, and the run fails" with scenarios {

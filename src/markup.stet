@@ -3,6 +3,7 @@
 import unicode
 import ./mistakes { Mistake }
 import ./outline { Level }
+import ./seams
 
 pub data Heading { level: Level, label: Text? = none }
 pub data Reference { labels: List<Text>, is_capitalized: Bool = false }
@@ -62,7 +63,14 @@ fn Parser.keep(edit self, size: Int) {
   @skip(size)
 }
 
+// Whether a reference comes straight before the text that isn't in pieces yet.
+fn Parser.follows_reference(self) -> Bool { @pieces.last() is some(:reference(_)) }
+
 fn Parser.end_text(edit self) {
+  if @follows_reference() and seams.joins_number_before(@text) {
+    @pieces.push(:mistake(:joined_numbers))
+  }
+
   if not @text.is_empty() { @pieces.push(:text(replace(edit @text, ""))) }
 }
 
@@ -115,6 +123,12 @@ fn Parser.read_markup(edit self) {
 fn Parser.read_reference(edit self) {
   body = enclosed(@rest[2..], brackets, "]]") else return @reject(:bad_reference, 2)
   reference = parse_reference(body) else return @reject(:bad_reference, 2)
+
+  // A table may put the number first or last, so both ends of a reference count as digits.
+  if seams.joins_number_after(@text) or (@follows_reference() and seams.joins_both(@text)) {
+    @add(:mistake(:joined_numbers))
+  }
+
   @add(:reference(reference))
   @skip(body.size + 4)
 }

@@ -28,13 +28,14 @@ const fragments: List<Text> = [
   "\r",
   "\u{c}",
   "\u{a0}",
+  ".",
 ]
 
-type Fragment = Int where 0 <= it < 23
+type Fragment = Int where 0 <= it < 24
 
 // These know only the characters that the fragments have.
 fn is_space(c: Char) -> Bool { c is ' ' | '\t' | '\r' | '\n' | '\u{c}' | '\u{a0}' }
-fn is_in_label(c: Char) -> Bool { c is 'a'..='z' | 'å' | '5' }
+fn is_in_label(c: Char) -> Bool { c is 'a'..='z' | 'å' | '5' | '.' }
 
 fn text_of(chars: [Char]) -> Text { chars.map(c => "{c}").join("") }
 fn ends_word(rest: Str) -> Bool { rest.char_list().first_items(1).all(is_space) }
@@ -114,9 +115,34 @@ fn model_pieces(line: Str) -> List<Piece> {
     }
   }
 
-  pieces
+  with_joins_marked(pieces)
     .chunks_by(piece => piece is :text(_))
     .flat_map(run => if run[0] is :text(_) { [Piece.text(plain_text(run))] } else { copy run })
+}
+
+// Each piece of text is still one character, or two that aren't digits or full stops.
+fn with_joins_marked(pieces: [Piece]) -> List<Piece> {
+  shape = pieces
+    .map(piece => match piece {
+      :reference(_) => "r"
+      :text("5") => "5"
+      :text(".") => "."
+      else => " "
+    })
+    .join("")
+
+  var marked = List<Piece>()
+  for at, piece in pieces {
+    (before, after) = (shape[..at], shape[at..])
+    if (after.starts_with("r") and ["5", "5.", "r", "r."].any(end => before.ends_with(end)))
+        or (before.ends_with("r") and ["5", ".5"].any(start => after.starts_with(start))) {
+      marked.push(:mistake(:joined_numbers))
+    }
+
+    marked.push(piece)
+  }
+
+  marked
 }
 
 fn mistake_at(text: Str) -> Mistake? {

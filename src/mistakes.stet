@@ -8,6 +8,7 @@ pub type Mistake =
   | bad_label
   | misplaced_label
   | bad_reference
+  | joined_numbers
   | not_utf8
 
 // Markers don't come from the wording table, so that no table can tone them down.
@@ -23,6 +24,7 @@ pub fn Mistake.marker(self) -> Text {
     :bad_label => "[!!! BAD LABEL !!!]"
     :misplaced_label => "[!!! MISPLACED LABEL !!!]"
     :bad_reference => "[!!! BAD REFERENCE !!!]"
+    :joined_numbers => "[!!! JOINED NUMBERS !!!]"
     :not_utf8 => "[!!! NOT UTF-8 !!!]"
   }
 }
@@ -36,6 +38,7 @@ pub fn Mistake.explanation(self) -> Text {
     :bad_label => "expected a label such as \{#fees}"
     :misplaced_label => "a label belongs on a heading's line, and a heading has only one"
     :bad_reference => "expected a reference such as [[fees]] or [[fees, term]], on one line"
+    :joined_numbers => "expected a space between a reference and a number or another reference"
     :not_utf8 => "the line isn't UTF-8"
   }
 }

@@ -2,6 +2,7 @@
 
 import csv
 import ./proofs/text { flat_map_contains }
+import ./seams
 
 pub type Phrase =
   | clause
@@ -63,10 +64,16 @@ pub fn Wording.parse(text: Str, language: Str) -> Wording {
       fail invalid("{name} has {row.size} cells, and the header has {header.size}")
     }
 
-    templates[phrase] = parse_template(row[column].trim(), phrase.slots()) else {
+    parts = parse_template(row[column].trim(), phrase.slots()) else {
       slots = phrase.slots().map(slot => "\{{slot}} once").join(" and ")
       fail invalid("{name} in {language} must have {slots}, and no other braces")
     }
+
+    if joins_numbers(parts) {
+      fail invalid("{name} in {language} would join two numbers into one")
+    }
+
+    templates[phrase] = parts
   }
 
   for phrase in Phrase.all {
@@ -102,6 +109,21 @@ fn parse_template(cell: Str, slots: [Text]) -> List<Part>? {
   }
 
   parts
+}
+
+// Any value may begin or end with a digit. There are words, which may be empty, on both sides of
+// each slot.
+fn joins_numbers(parts: [Part]) -> Bool {
+  for at, part in parts {
+    :words(words) = part else continue
+    follows_slot = at > 0
+    precedes_slot = at < parts.size - 1
+    if follows_slot and seams.joins_number_before(words) { return true }
+    if precedes_slot and seams.joins_number_after(words) { return true }
+    if follows_slot and precedes_slot and seams.joins_both(words) { return true }
+  }
+
+  false
 }
 
 // The table's words for the phrase, with each value in its placeholder.
