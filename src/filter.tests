@@ -49,6 +49,13 @@ test "an omitted clause is marked at the end, and the rest still comes out" {
     == ["Se ", "", "", "[!!! MISSING CLAUSE: x !!!].\n1 A\npunkt 1 [!!! MISSING CLAUSE: y !!!]\n"]
 }
 
+test "a heading that's run into the one before doesn't hand it its label" {
+  ending = each("", "\r")
+  expect flow(["# Betalning.{ending}# Sekretess \{#s}\n", "Se [[s]].\n"])
+    .join("")
+    .ends_with("Sekretess [!!! MISPLACED LABEL !!!]\{#s}\nSe [!!! MISSING CLAUSE: s !!!].\n")
+}
+
 test "a repeated label and a skipped level are marked" {
   expect flow(["# A \{#a}\n", "# B \{#a}\n", "### C\n", "[[a]]"]) == [
     "1 A\n",
