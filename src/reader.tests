@@ -118,3 +118,73 @@ fn is_accepted(table: Str) -> Bool {
   _ = Wording.parse(table, "sv") catch _ { return false }
   true
 }
+
+// One of the files that a contract is assembled from.
+data ClauseFile { start: Start, is_appendix: Bool, label: LabelAt, has_body: Bool, end: End }
+type LabelAt = nowhere | before_title | after_title
+
+table Start       | written: Str {
+  plain           | ""
+  indent          | " \t"
+  byte_order_mark | "\u{feff}"
+}
+
+table End        | written: Str {
+  lf             | "\n"
+  cr_lf          | "\r\n"
+  cr             | "\r"
+  line_break     | "\u{b}"
+  page_break     | "\u{c}"
+  next_line      | "\u{85}"
+  line_separator | "\u{2028}"
+  paragraph      | "\u{2029}"
+  space          | " "
+  nothing        | ""
+}
+
+// The nth file's title is <n>, and a last line cites each label, as in "(n: punkt 1)".
+fn assembled(files: [ClauseFile]) -> Printed {
+  var text = "", citing = ""
+  for at, file in files {
+    text.add(file.start.written)
+    text.add(if file.is_appendix { "#appendix" } else { "#" })
+    text.add(match file.label {
+      :nowhere => " <{at}>"
+      :before_title => " \{#k{at}} <{at}>"
+      :after_title => " <{at}> \{#k{at}}"
+    })
+
+    if file.has_body { text.add("\nText.") }
+    text.add(file.end.written)
+    if file.label is not :nowhere { citing.add("({at}: [[k{at}]])") }
+  }
+
+  printed("{text}\n{citing}".split('\n').map(line => "{line}\n"), swedish())
+}
+
+fn number_on(title: Int, text: Str) -> Text? {
+  before = text.cut_text(" <{title}>").0
+  if before.bytes.last() is some('0'..='9') { copy numbers_in(before).last() } else { none }
+}
+
+fn expect_assembled_rightly(files: [ClauseFile]) {
+  output = assembled(files)
+  if files.all(file => file.end is :lf | :cr_lf) { expect not output.has_mistake }
+  if output.has_mistake { return }
+
+  for at, file in files {
+    if output.text.cut_text("({at}: ").1 is some(reference) {
+      expect number_on(at, output.text) == numbers_in(reference)[0]
+    } else {
+      expect file.label is :nowhere
+    }
+  }
+}
+
+test "however files are joined, a run that succeeds cites the number on each target" (
+  files: List<ClauseFile>,
+) {
+  // A long contract nearly always has a mistake somewhere, so each stretch is tried by itself too.
+  expect_assembled_rightly(files)
+  for at in 0..files.size { expect_assembled_rightly(files[at..].first_items(2)) }
+}
