@@ -28,7 +28,7 @@ A contract is UTF-8 text. All but this markup is copied as it is.
 | `[[e, a, c, b]]`, on one line | punkterna 1–3 och 5 |
 | `\[[`, `\{#`, or `\#` at the start of a line | those characters, without the backslash |
 
-A label is made of letters, digits and `-_.:`, and case matters.
+A label is made of letters, digits and `-_.:`, and case matters. It can't come after something that looks like a second heading, as when a file without its last newline is joined to the next. So for a title such as "Utveckling i C#", put the label first.
 
 A list is put in the contract's order, without repeats. Three or more consecutive clauses with the same parent become a range, and so do appendices. A clause in an appendix is always cited with it: "punkt 2 i bilaga 1". One in the main agreement gets "i huvudavtalet" if the reference stands in an appendix, or also cites one.
 
@@ -52,7 +52,7 @@ The proofs start at what the parser makes of each line: its text, heading, refer
 - **Waiting.** Before each line is read, everything has been written, up to the first reference to a clause that hasn't come.
 
 Only tested:
-- **Parsing a line that has markup,** so that its text survives, its label is hidden and no reference is overlooked. Random jumbles of markup, and every jumble of three fragments, are compared with a plain model.
+- **Parsing a line that has markup,** so that its text survives, its label is hidden and goes to the right heading, and no reference is overlooked. Random jumbles of markup, and every jumble of three fragments, are compared with a plain model. Contracts are also assembled from files that end in odd ways.
 - **That a number never runs into the one beside it,** in a contract or in a table. The proofs only say that its digits are there. The tests read the numbers out of the finished text.
 - **Splitting the input into lines, and flushing the output,** on a simulated machine and on real pipes.
 - **Reading the table** and choosing its column. The output after every line is compared with a second model's, in Swedish and English. What a table's words mean isn't checked at all.

@@ -10,7 +10,7 @@ pub data Reference { labels: List<Text>, is_capitalized: Bool = false }
 
 pub type Piece = text(Text) | heading(Heading) | reference(Reference) | mistake(Mistake)
 
-const markup_starts = ascii_set("\\[\{")
+const markup_starts = ascii_set("\\[\{#")
 const brackets = ascii_set("[]")
 const braces = ascii_set("\{}")
 const blanks = ascii_set(" \t")
@@ -53,7 +53,7 @@ type Parser {
   rest: Str,
   pieces: List<Piece> = [],
   text: Text = "",           // plain text that isn't in pieces yet
-  heading_at: Size? = none,  // the heading in pieces, as long as it has no label
+  heading_at: Size? = none,  // the heading in pieces, as long as it can take a label
 }
 
 fn Parser.skip(edit self, size: Int) { @rest = @rest[size..] }
@@ -115,9 +115,18 @@ fn Parser.read_markup(edit self) {
     @read_reference()
   } else if @rest.starts_with("\{#") {
     @read_label()
+  } else if @rest.starts_with("#") {
+    @read_inner_hash()
   } else {
     @keep(1)
   }
+}
+
+// If a file lacks its last newline, the next file's heading lands in the middle of a line. A label
+// after that may be meant for it, so the line's own heading mustn't take it.
+fn Parser.read_inner_hash(edit self) {
+  @keep(1)
+  if is_at_word_end(@rest.trim_prefix("appendix")) { @heading_at = none }
 }
 
 fn Parser.read_reference(edit self) {

@@ -61,6 +61,13 @@ test "a label has to be a heading's only one" {
     == [heading(1, "a"), :text(" "), :mistake(:misplaced_label), :text("\{#b}")]
 }
 
+test "a title may have a # of its own" {
+  expect parse_line("# \{#a} C# och F#") == [heading(1, "a"), :text(" C# och F#")]
+  expect parse_line("# Order #5 \{#a}") == [heading(1, "a"), :text(" Order #5")]
+  expect parse_line("# C# \{#a}")
+    == [heading(1), :text(" C# "), :mistake(:misplaced_label), :text("\{#a}")]
+}
+
 test "a heading that isn't UTF-8 is marked, and still counts" {
   expect parse_line(['#', ' ', 0xe5]) == [:mistake(:not_utf8), heading(1), :text(" \u{fffd}")]
 }

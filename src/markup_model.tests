@@ -95,6 +95,7 @@ fn model_pieces(line: Str) -> List<Piece> {
     }
   }
 
+  var is_run_in = false  // whether something like a second heading has come
   while not rest.is_empty() {
     unlabeled = pieces.find_where(piece => piece is :heading(heading) and heading.label is none)
     if rest.starts_with("\\[[") or rest.starts_with("\\\{#") {
@@ -103,7 +104,7 @@ fn model_pieces(line: Str) -> List<Piece> {
     } else if reference_at(rest) is some((reference, after)) {
       pieces.push(:reference(reference))
       rest = after
-    } else if label_at(rest) is some((label, after)) and unlabeled is some(at) {
+    } else if label_at(rest) is some((label, after)) and unlabeled is some(at) and not is_run_in {
       if edit pieces[at] is :heading(heading) { heading.label = label }
       while ends_word(after) and pieces.last() is some(:text(" " | "\t")) { _ = pieces.pop() }
       rest = after
@@ -111,6 +112,10 @@ fn model_pieces(line: Str) -> List<Piece> {
       pieces.extend([:mistake(mistake), :text(rest[..2])])
       rest = rest[2..]
     } else {
+      if ["#", "#appendix"].any(mark => rest.strip_prefix(mark) is some(end) and ends_word(end)) {
+        is_run_in = true
+      }
+
       rest = copy_char(edit pieces, rest)
     }
   }

@@ -36,7 +36,7 @@ pub fn Mistake.explanation(self) -> Text {
     :skipped_level => "this heading has no parent at the level above it"
     :bad_heading => "expected a space after a heading's # (write \\# for plain text)"
     :bad_label => "expected a label such as \{#fees}"
-    :misplaced_label => "a label belongs on a heading's line, and a heading has only one"
+    :misplaced_label => "a heading has only one label, on its line and before any other #"
     :bad_reference => "expected a reference such as [[fees]] or [[fees, term]], on one line"
     :joined_numbers => "expected a space between a reference and a number or another reference"
     :not_utf8 => "the line isn't UTF-8"
