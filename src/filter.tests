@@ -56,6 +56,14 @@ test "a heading that's run into the one before doesn't hand it its label" {
     .ends_with("Sekretess [!!! MISPLACED LABEL !!!]\{#s}\nSe [!!! MISSING CLAUSE: s !!!].\n")
 }
 
+test "a heading doesn't go unnumbered for a character that can't be seen" {
+  expect flow(["# A\n", "\u{200b}# B\n", "## C\n"]).join("") == "1 A\n\u{200b}2 B\n2.1 C\n"
+}
+
+test "a heading after a line break that isn't LF is marked" {
+  expect flow(["# A\r# B\r"]).join("") == "1 A\r[!!! MISPLACED HEADING !!!]# B\r"
+}
+
 test "a repeated label and a skipped level are marked" {
   expect flow(["# A \{#a}\n", "# B \{#a}\n", "### C\n", "[[a]]"]) == [
     "1 A\n",
