@@ -127,6 +127,9 @@ table Start       | written: Str {
   plain           | ""
   indent          | " \t"
   byte_order_mark | "\u{feff}"
+  zero_width      | "\u{200b}"
+  soft_hyphen     | "\u{ad}"
+  direction_mark  | "\u{200e} "
 }
 
 table End        | written: Str {
@@ -173,6 +176,8 @@ fn expect_assembled_rightly(files: [ClauseFile]) {
   if output.has_mistake { return }
 
   for at, file in files {
+    starts_line = at == 0 or files[at - 1].end is not :space | :nothing
+    if starts_line { expect number_on(at, output.text) is not none }
     if output.text.cut_text("({at}: ").1 is some(reference) {
       expect number_on(at, output.text) == numbers_in(reference)[0]
     } else {
@@ -181,7 +186,7 @@ fn expect_assembled_rightly(files: [ClauseFile]) {
   }
 }
 
-test "however files are joined, a run that succeeds cites the number on each target" (
+test "however files are joined, a run that succeeds numbers its headings and cites them rightly" (
   files: List<ClauseFile>,
 ) {
   // A long contract nearly always has a mistake somewhere, so each stretch is tried by itself too.
