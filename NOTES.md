@@ -20,10 +20,10 @@
 - In a list, the clauses that exist are cited as usual, and a marker follows for each label that's missing.
 - A repeated label keeps pointing to its first heading.
 - A skipped level is numbered 0, as in 2.0.1.
-- A heading may be indented. Any other line that starts with `#` is a mistake, so that a mistyped heading can't go unnumbered.
+- A heading may be indented, also by characters that can't be seen, such as a zero-width space. Any other line that starts with `#` is a mistake, so that a mistyped heading can't go unnumbered.
 - The spaces and tabs before a label are removed with it, unless text follows the label directly.
 - Labels match whether å, ä and ö are stored as one character or two.
-- A line ends at LF or CR LF. A `#` after a lone CR is plain text, and not a heading.
+- A line ends at LF or CR LF. A `#` after any other line break, such as a lone CR, U+2028 or a page break that follows text, is a mistake.
 - Line endings, a missing last newline and byte order marks are kept. Bytes that aren't UTF-8 become U+FFFD.
 - Markers and messages are in English, whatever the table says.
 - The table's words are trusted. Only its rows, its placeholders and what touches them are checked, for the chosen language, before any output.

@@ -87,10 +87,12 @@ fn Parser.reject(edit self, mistake: Mistake, size: Int) {
 
 // Reads the indentation, and a heading's hashes if there are any.
 fn Parser.read_start(edit self) {
-  // A contract that's joined from several files may have a byte order mark on any line.
-  (indent, _) = unicode.split_prefix_where(@rest, c => c.is_space() or c == '\u{feff}')
+  (indent, _) = unicode.split_prefix_where(@rest, is_unseen)
   @keep(indent.size)
-  if @rest.starts_with("\\#") { return @skip(1) }
+  if @rest.starts_with("\\#") {
+    @skip(1)
+    return @keep(1)
+  }
 
   hashes = @rest.skip(0, "#")
   if hashes == 0 { return }
@@ -122,10 +124,13 @@ fn Parser.read_markup(edit self) {
   }
 }
 
-// If a file lacks its last newline, the next file's heading lands in the middle of a line. A label
-// after that may be meant for it, so the line's own heading mustn't take it.
 fn Parser.read_inner_hash(edit self) {
+  (_, gap) = unicode.split_suffix_where(@text, is_unseen)
+  if gap.chars.any(is_shown_as_line_break) { @add(:mistake(:misplaced_heading)) }
   @keep(1)
+
+  // If a file lacks its last newline, the next file's heading lands in the middle of a line. A
+  // label after that may be meant for it, so the line's own heading mustn't take it.
   if is_at_word_end(@rest.trim_prefix("appendix")) { @heading_at = none }
 }
 
@@ -159,6 +164,14 @@ fn Parser.read_label(edit self) {
 fn enclosed(text: Str, delimiters: AsciiSet, close: Str) -> Str? {
   end = try text.find_in(delimiters)
   if text[end..].starts_with(close) { text[..end] } else { none }
+}
+
+// Besides spaces, that's a byte order mark, which each joined file may bring, or a zero-width space
+// or the like in pasted text.
+fn is_unseen(c: Char) -> Bool { c.is_space() or unicode.is_default_ignorable(c) }
+
+fn is_shown_as_line_break(c: Char) -> Bool {
+  c is '\r' | '\u{b}' | '\u{c}' | '\u{85}' | '\u{2028}' | '\u{2029}'
 }
 
 fn is_at_word_end(rest: Str) -> Bool {

@@ -44,6 +44,7 @@ test "both spellings of å are the same label" {
 }
 
 test "a backslash makes markup plain text" {
+  expect parse_line("\u{c}\\# A") == [:text("\u{c}# A")]
   expect parse_line("\\# \\[[a]] \\\{#b}") == [:text("# [[a]] \{#b}")]
 }
 

@@ -29,12 +29,14 @@ const fragments: List<Text> = [
   "\u{c}",
   "\u{a0}",
   ".",
+  "\u{200b}",
 ]
 
-type Fragment = Int where 0 <= it < 24
+type Fragment = Int where 0 <= it < 25
 
 // These know only the characters that the fragments have.
 fn is_space(c: Char) -> Bool { c is ' ' | '\t' | '\r' | '\n' | '\u{c}' | '\u{a0}' }
+fn is_unseen(c: Char) -> Bool { is_space(c) or c is '\u{feff}' | '\u{200b}' }
 fn is_in_label(c: Char) -> Bool { c is 'a'..='z' | 'å' | '5' | '.' }
 
 fn text_of(chars: [Char]) -> Text { chars.map(c => "{c}").join("") }
@@ -75,12 +77,10 @@ fn copy_char(edit pieces: List<Piece>, rest: Str) -> Str {
 
 fn model_pieces(line: Str) -> List<Piece> {
   var pieces = List<Piece>(), rest = line
-  while rest.char_list().first() is some(c) and (is_space(c) or c == '\u{feff}') {
-    rest = copy_char(edit pieces, rest)
-  }
+  while rest.char_list().first() is some(c) and is_unseen(c) { rest = copy_char(edit pieces, rest) }
 
   if rest.starts_with("\\#") {
-    rest = rest[1..]
+    rest = copy_char(edit pieces, rest[1..])
   } else if rest.starts_with("#") {
     level = rest.bytes.find_where(byte => byte != '#') else rest.size
     title = rest.strip_prefix("#appendix") else rest[level..]
@@ -112,6 +112,10 @@ fn model_pieces(line: Str) -> List<Piece> {
       pieces.extend([:mistake(mistake), :text(rest[..2])])
       rest = rest[2..]
     } else {
+      if rest.starts_with("#") and ends_with_break(pieces) {
+        pieces.push(:mistake(:misplaced_heading))
+      }
+
       if ["#", "#appendix"].any(mark => rest.strip_prefix(mark) is some(end) and ends_word(end)) {
         is_run_in = true
       }
@@ -123,6 +127,16 @@ fn model_pieces(line: Str) -> List<Piece> {
   with_joins_marked(pieces)
     .chunks_by(piece => piece is :text(_))
     .flat_map(run => if run[0] is :text(_) { [Piece.text(plain_text(run))] } else { copy run })
+}
+
+fn ends_with_break(pieces: [Piece]) -> Bool {
+  for piece in reverse pieces {
+    :text(text) = piece else return false
+    if text == "\r" or text == "\u{c}" { return true }
+    if not text.char_list().all(is_unseen) { return false }
+  }
+
+  false
 }
 
 // Each piece of text is still one character, or two that aren't digits or full stops.

@@ -5,6 +5,7 @@ pub type Mistake =
   | duplicate_label(Text)
   | skipped_level
   | bad_heading
+  | misplaced_heading
   | bad_label
   | misplaced_label
   | bad_reference
@@ -21,6 +22,7 @@ pub fn Mistake.marker(self) -> Text {
     :duplicate_label(label) => "[!!! DUPLICATE LABEL: {label} !!!]"
     :skipped_level => "[!!! SKIPPED LEVEL !!!]"
     :bad_heading => "[!!! BAD HEADING !!!]"
+    :misplaced_heading => "[!!! MISPLACED HEADING !!!]"
     :bad_label => "[!!! BAD LABEL !!!]"
     :misplaced_label => "[!!! MISPLACED LABEL !!!]"
     :bad_reference => "[!!! BAD REFERENCE !!!]"
@@ -35,6 +37,7 @@ pub fn Mistake.explanation(self) -> Text {
     :duplicate_label(label) => "an earlier heading already has the label {label}"
     :skipped_level => "this heading has no parent at the level above it"
     :bad_heading => "expected a space after a heading's # (write \\# for plain text)"
+    :misplaced_heading => "expected the line before this # to end with LF or CR LF"
     :bad_label => "expected a label such as \{#fees}"
     :misplaced_label => "a heading has only one label, on its line and before any other #"
     :bad_reference => "expected a reference such as [[fees]] or [[fees, term]], on one line"
