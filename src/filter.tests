@@ -49,6 +49,10 @@ test "an omitted clause is marked at the end, and the rest still comes out" {
     == ["Se ", "", "", "[!!! MISSING CLAUSE: x !!!].\n1 A\npunkt 1 [!!! MISSING CLAUSE: y !!!]\n"]
 }
 
+test "a label that's repeated in a list counts once" {
+  expect flow(["[[x, y, x]]"]).join("") == "[!!! MISSING CLAUSE: x !!!] [!!! MISSING CLAUSE: y !!!]"
+}
+
 test "a heading that's run into the one before doesn't hand it its label" {
   ending = each("", "\r")
   expect flow(["# Betalning.{ending}# Sekretess \{#s}\n", "Se [[s]].\n"])
