@@ -193,3 +193,13 @@ test "however files are joined, a run that succeeds numbers its headings and cit
   expect_assembled_rightly(files)
   for at in 0..files.size { expect_assembled_rightly(files[at..].first_items(2)) }
 }
+
+type Name = a | b | c | d | e | f | omitted | also_omitted
+type Names = List<Name> where it.size > 0
+
+test "citing labels again in a list changes nothing" (names: Names, picks: List<Size>) {
+  once = names.map(name => name.name).join(", ")
+  again = picks.map(pick => ", {names[pick % names.size].name}").join("")
+  expect printed(["[[{once}{again}]]\n"] + headings, swedish())
+    == printed(["[[{once}]]\n"] + headings, swedish())
+}
