@@ -181,9 +181,9 @@ fn is_at_word_end(rest: Str) -> Bool {
 
 fn parse_reference(body: Str) -> Reference? {
   list = unicode.trim(body)
-  var labels = List<Text>()
-  for name in list.trim_prefix("^").split(',') { labels.push(try parse_label(name)) }
-  Reference { labels, is_capitalized: list.starts_with("^") }
+  var labels = Set<Text>()
+  for name in list.trim_prefix("^").split(',') { labels.add(try parse_label(name)) }
+  Reference { labels: labels.keys(), is_capitalized: list.starts_with("^") }
 }
 
 // Editors differ on whether å is one character or two, so labels are compared in one form.

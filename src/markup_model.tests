@@ -59,7 +59,10 @@ fn reference_at(text: Str) -> (Reference, Str)? {
   (body, after) = (try text.strip_prefix("[[")).cut_text("]]")
   list = trimmed(body)
   var labels = List<Text>()
-  for name in (list.strip_prefix("^") else list).split(',') { labels.push(try label_in(name)) }
+  for name in (list.strip_prefix("^") else list).split(',') {
+    labels.push_unique(try label_in(name))
+  }
+
   (Reference { labels, is_capitalized: list.starts_with("^") }, try after)
 }
 

@@ -183,7 +183,9 @@ fn reference_text(cite: Cite, entries: [Entry], is_in_appendix: Bool, language: 
   }
 
   for target in cite.targets {
-    if entry_named(target, entries) is none { words.push("[!!! MISSING CLAUSE: h{target} !!!]") }
+    if entry_named(target, entries) is none {
+      words.push_unique("[!!! MISSING CLAUSE: h{target} !!!]")
+    }
   }
 
   words.join(" ")
