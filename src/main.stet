@@ -25,6 +25,12 @@ fn main() -> u8 {
   claim if result == 0 { released_no_mistake() }
   claim if result == exit_mistakes { not released_no_mistake() }
 
+  // The codes are written out, since scripts rely on them.
+  claim result <= 2
+  claim if run returned _ {
+    result == if released_no_mistake() { 0 } else { 1 }
+  }
+
   // Unless the run broke off or only gave help, it read to the end of the input, and released the
   // right part for every piece.
   claim if result != exit_trouble { (last read_whole_line returned none) or cli.report called }
