@@ -12,7 +12,7 @@ The last command prints:
     See clauses 1 and 2.
     2 Term
 
-It exits with 0 if all is well, with 1 if the contract has a mistake, and with 2 if the options or the table are wrong, or reading or writing fails.
+It exits with 0 if all is well, with 1 if the contract has a mistake, and with 2 if the options or the table are wrong, or reading or writing fails. If its reader stops early, as `| head` does, it ends quietly with 141.
 
 ## Writing a contract
 
@@ -54,8 +54,8 @@ The proofs start at what the parser makes of each line: its text, heading, refer
 Only tested:
 - **Parsing a line that has markup,** so that its text survives, its label is hidden and goes to the right heading, and no reference is overlooked. Random jumbles of markup, and every jumble of three fragments, are compared with a plain model. Contracts are also assembled from files that end in odd ways.
 - **That a number never runs into the one beside it,** in a contract or in a table. The proofs only say that its digits are there. The tests read the numbers out of the finished text.
-- **Splitting the input into lines, and flushing the output,** on a simulated machine and on real pipes.
-- **Reading the table** and choosing its column. The output after every line is compared with a second model's, in Swedish and English. What a table's words mean isn't checked at all.
+- **Opening the right input, splitting it into lines, and flushing the output,** on a simulated machine and on real pipes.
+- **Reading the table,** choosing its column, and which placeholder gets which value. The output after every line is compared with a second model's, in Swedish and English. What a table's words mean isn't checked at all.
 - **That a run does finish,** unless the options or the table are wrong, or reading or writing fails. The proofs don't rule out exit code 2 or a panic. Indexes and arithmetic that aren't proved safe are checked as it runs. The tests include failing reads and writes, and 300,000 clauses.
 - **The messages** on standard error, and their line numbers.
 

@@ -36,3 +36,13 @@ if [ -c /dev/full ]; then
   echo '# A' | "$PROGRAM" -w "$table" > /dev/full 2> err || code=$?
   [ "$code" = 2 ]
 fi
+
+# A reader that stops early ends the run quietly, and not with success.
+awk 'BEGIN { for (n = 0; n < 300000; n++) print "# A" }' > long
+{
+  code=0
+  "$PROGRAM" -w "$table" long 2> err || code=$?
+  echo "$code" > code
+} | head -n 1 > out
+[ "$(cat code)" = 141 ]
+[ ! -s err ]
