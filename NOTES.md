@@ -5,6 +5,9 @@
 - **What do the input and the table look like?** The spec gives no notation, so README.md defines one.
 - **Are appendices numbered or lettered?** Numbered, as in "Bilaga 1".
 - **May a subclause be cited by hand, as `[[pris]].2`?** Taken as no. It would read "punkt 1.2", which isn't the number on its target and wouldn't follow a renumbering, so it's a mistake, like `[[pris]]5`. Label the subclause instead.
+- **Is a range that's written by hand a mistake?** Taken as no. `[[a]]–[[c]]` prints "punkt 1–punkt 3", whichever clauses come to stand between them, and `[[a]]–3` prints "punkt 1–3". Only `[[a, b, c]]` is checked. Refusing a dash there would also refuse some ordinary sentences.
+- **Is a `#` in the middle of a line a mistake?** Taken as no, because of "C#" and "order # 5". So if a file lacks its last newline, and the next starts with a heading that has no label, that heading comes out as "…dagar.# Sekretess" and the run succeeds. With a label, the run fails.
+- **Should what only resembles markup be refused?** Taken as no. `[pris]]` and `[ [pris]]` come out as they are, and the run succeeds. So does a UTF-16 file that has only ASCII, no byte order mark and no heading on its first line, with nothing numbered.
 
 ## Rules that must always hold
 1. Every reference shows the number that is printed on its target, and says which appendix that is in if it could be mistaken.
