@@ -20,7 +20,8 @@ fn printed(lines: [Text], wording: Wording) -> Printed {
 }
 
 // Each number that a reader sees, such as 15 or 1.2.
-fn numbers_in(text: Str) -> List<Text> {
+fn numbers_in(written: Str) -> List<Text> {
+  text = written.replace("\u{200b}", "")
   var spaced = ""
   for at, byte in text.bytes {
     is_inner_dot =
@@ -47,6 +48,7 @@ table Scrap | written: Str   | shown: Str {
   digit     | "5"            | ""
   full_stop | "."            | ""
   space     | " "            | ""
+  unseen    | "\u{200b}"     | ""
   letter    | "å"            | ""
   clause    | "[[b]]"        | "2"
   range     | "[[^a, b, c]]" | "1 3"
@@ -88,13 +90,16 @@ test "a reader sees the numbers that were cited, whatever stands beside them" (
 test "so they do in every short line" {
   for a in Scrap.all {
     for b in Scrap.all {
-      for c in Scrap.all { expect_read_rightly([a, b, c]) }
+      for c in Scrap.all {
+        expect_read_rightly([a, b, c])
+        expect_read_rightly([a, :unseen, b, :unseen, c])
+      }
     }
   }
 }
 
 test "a table is accepted just if its words leave each number as it is" {
-  fillers: [Str] = ["", ".", "..", "5", ".5", "5.", " 5 ", "–"]
+  fillers: [Str] = ["", ".", "..", "5", ".5", "5.", " 5 ", "–", "\u{200b}", "\u{200b}.\u{200b}5"]
   (row, first, last) = each(
     ("\{first}–\{last}", "\{first}", "\{last}"),
     ("\{others} och \{last}", "\{others}", "\{last}"),
