@@ -24,6 +24,7 @@
 - A repeated label keeps pointing to its first heading.
 - A skipped level is numbered 0, as in 2.0.1.
 - A heading may be indented, also by characters that can't be seen, such as a zero-width space. Any other line that starts with `#` is a mistake, so that a mistyped heading can't go unnumbered.
+- A character that can't be seen doesn't keep a reference apart from a digit.
 - The spaces and tabs before a label are removed with it, unless text follows the label directly.
 - Labels match whether å, ä and ö are stored as one character or two.
 - A line ends at LF or CR LF. A `#` after any other line break, such as a lone CR, U+2028 or a page break that follows text, is a mistake.

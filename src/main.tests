@@ -39,7 +39,7 @@ type Scrap = word | space | line_feed | carriage_return | byte_order_mark | long
 test "text around references comes out byte for byte" (scraps: List<Scrap>) with scenarios {
   var input = "", expected = "", joined_lines = List<Int>()
   for scrap in scraps {
-    if scrap is :reference and input.ends_with("]]") {
+    if scrap is :reference and input.replace("\u{feff}", "").ends_with("]]") {
       expected.add("[!!! JOINED NUMBERS !!!]")
       joined_lines.push(input.count("\n") + 1)
     }

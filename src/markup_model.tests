@@ -144,20 +144,19 @@ fn ends_with_break(pieces: [Piece]) -> Bool {
 
 // Each piece of text is still one character, or two that aren't digits or full stops.
 fn with_joins_marked(pieces: [Piece]) -> List<Piece> {
-  shape = pieces
-    .map(piece => match piece {
-      :reference(_) => "r"
-      :text("5") => "5"
-      :text(".") => "."
-      else => " "
-    })
-    .join("")
+  shapes = pieces.map(piece => match piece {
+    :reference(_) => "r"
+    :text("5") => "5"
+    :text(".") => "."
+    :text("\u{feff}" | "\u{200b}") => ""
+    else => " "
+  })
 
   var marked = List<Piece>()
   for at, piece in pieces {
-    (before, after) = (shape[..at], shape[at..])
-    if (after.starts_with("r") and ["5", "5.", "r", "r."].any(end => before.ends_with(end)))
-        or (before.ends_with("r") and ["5", ".5"].any(start => after.starts_with(start))) {
+    (before, after) = (shapes[..at].join(""), shapes[at..].join(""))
+    if (shapes[at] == "r" and ["5", "5.", "r", "r."].any(end => before.ends_with(end)))
+        or (shapes.get(at - 1) == "r" and ["5", ".5"].any(start => after.starts_with(start))) {
       marked.push(:mistake(:joined_numbers))
     }
 
