@@ -1,13 +1,7 @@
 # Notes
 
 ## Open questions about the spec
-- **Does citing a clause cite its subclauses?** Taken as yes. Clauses 2, 3 and 4 become "2–4" even if there is a 3.1, since 3.1 is part of 3. It doesn't work the other way: 3.1 never stands in for 3, and a range only joins clauses with the same parent.
-- **What do the input and the table look like?** The spec gives no notation, so README.md defines one.
-- **Are appendices numbered or lettered?** Numbered, as in "Bilaga 1".
-- **May a subclause be cited by hand, as `[[pris]].2`?** Taken as no. It would read "punkt 1.2", which isn't the number on its target and wouldn't follow a renumbering, so it's a mistake, like `[[pris]]5`. Label the subclause instead.
-- **Is a range that's written by hand a mistake?** Taken as no. `[[a]]–[[c]]` prints "punkt 1–punkt 3", whichever clauses come to stand between them, and `[[a]]–3` prints "punkt 1–3". Only `[[a, b, c]]` is checked. Refusing a dash there would also refuse some ordinary sentences.
 - **Is a `#` in the middle of a line a mistake?** Taken as no, because of "C#" and "order # 5". So if a file lacks its last newline, and the next starts with a heading that has no label, that heading comes out as "…dagar.# Sekretess" and the run succeeds. With a label, the run fails.
-- **Should what only resembles markup be refused?** Taken as no. `[pris]]` and `[ [pris]]` come out as they are, and the run succeeds. So does a UTF-16 file that has only ASCII, no byte order mark and no heading on its first line, with nothing numbered.
 
 ## Rules that must always hold
 1. Every reference shows the number that is printed on its target, and says which appendix that is in if it could be mistaken.
@@ -18,6 +12,12 @@
 6. The rest of my text comes out unchanged and in order, and a run that succeeds shows no labels.
 
 ## Other rules
+- Citing a clause cites its subclauses, so 2, 3 and 4 become "2–4" even if there is a 3.1. It doesn't work the other way: 3.1 never stands in for 3.
+- The notation and the table are as README.md gives them, and appendices are numbered, not lettered.
+- A subclause can't be cited by hand. `[[pris]].2` is a mistake, since 1.2 isn't the number on its target.
+- A range that's written by hand is the author's own text, and isn't checked.
+- What only resembles markup, such as `[pris]]` or `[ [pris]]`, is plain text.
+- A contract must be UTF-8, and UTF-16 isn't looked for. A UTF-16 file that has only ASCII and no byte order mark may pass with nothing numbered.
 - A subclause that's cited along with its parent is still listed, and interrupts a range: "1, 2, 2.1 och 3".
 - An omitted clause can only be known at the end of the input, so all that follows a reference to it waits until then.
 - In a list, the clauses that exist are cited as usual, and a marker follows for each label that's missing.

@@ -32,6 +32,8 @@ A label is made of letters, digits and `-_.:`, and case matters. It can't come a
 
 A list is put in the contract's order, without repeats. Three or more consecutive clauses with the same parent become a range, and so do appendices. A clause in an appendix is always cited with it: "punkt 2 i bilaga 1". One in the main agreement gets "i huvudavtalet" if the reference stands in an appendix, or also cites one.
 
+A range that you write by hand, such as `[[a]]–[[c]]` or `[[a]]–3`, is your own text and isn't checked. It takes in whichever clauses come to stand between its ends, and a typed number doesn't follow a renumbering. Write `[[a, b, c]]` instead, with every clause that you mean.
+
 A reference can't touch a digit or another reference, even across a full stop, since `[[pris]]5` could read "punkt 15". Put a space between them, or write a footnote's number as `⁵`.
 
 A reference to an omitted clause becomes `[!!! MISSING CLAUSE: label !!!]`. A repeated label, a skipped level, joined numbers, broken markup and text that isn't UTF-8 get similar markers. Each is reported on standard error with its line, the rest of the contract still comes out, and the run fails.
