@@ -10,6 +10,7 @@
 4. A reference to an omitted clause leaves a marker that I can't miss, and the run fails.
 5. Output only waits while a reference to a later clause is unresolved.
 6. The rest of my text comes out unchanged and in order, and a run that succeeds shows no labels.
+7. I can write any `#` so that it prints as itself and doesn't fail the run.
 
 ## Other rules
 - Citing a clause cites its subclauses, so 2, 3 and 4 become "2–4" even if there is a 3.1. It doesn't work the other way: 3.1 never stands in for 3.
@@ -24,6 +25,7 @@
 - A repeated label keeps pointing to its first heading.
 - A skipped level is numbered 0, as in 2.0.1.
 - A heading may be indented, also by characters that can't be seen, such as a zero-width space. Any other line that starts with `#` is a mistake, so that a mistyped heading can't go unnumbered.
+- Only the backslash straight before a run of `#` is dropped, so `\\#` prints `\#`.
 - A character that can't be seen doesn't keep a reference apart from a digit.
 - The spaces and tabs before a label are removed with it, unless text follows the label directly.
 - Labels match whether å, ä and ö are stored as one character or two.

@@ -26,9 +26,9 @@ A contract is UTF-8 text. All but this markup is copied as it is.
 | `[[pris]]` | punkt 1 |
 | `[[^pris]]` | Punkt 1, to start a sentence |
 | `[[e, a, c, b]]`, on one line | punkterna 1–3 och 5 |
-| `\[[`, `\{#`, or `\#` at the start of a line | those characters, without the backslash |
+| `\[[`, `\{#`, `\#`, `\##` … | those characters, without the backslash |
 
-A label is made of letters, digits and `-_.:`, and case matters. It can't come after something that looks like a second heading, as when a file without its last newline is joined to the next. So for a title such as "Utveckling i C#", put the label first.
+A label is made of letters, digits and `-_.:`, and case matters. It can't come after something that looks like a second heading, as when a file without its last newline is joined to the next. So write a title such as "Utveckling i C#" as `# Utveckling i C\# {#cs}`.
 
 A list is put in the contract's order, without repeats. Three or more consecutive clauses with the same parent become a range, and so do appendices. A clause in an appendix is always cited with it: "punkt 2 i bilaga 1". One in the main agreement gets "i huvudavtalet" if the reference stands in an appendix, or also cites one.
 

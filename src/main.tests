@@ -103,6 +103,24 @@ test "a reference that touches a digit leaves a marker, and the run fails" with 
   })
 }
 
+test "a # after a backslash prints as itself" with scenarios {
+  with_tool(() => {
+    input = """
+      # Utveckling i C\\# \{#cs}
+      \\## Ingen rubrik
+      Enligt [[cs]] gäller order \\# 5, \\#6, \\### och \\#appendix här.
+
+      """
+    stdout = """
+      1 Utveckling i C#
+      ## Ingen rubrik
+      Enligt punkt 1 gäller order # 5, #6, ### och #appendix här.
+
+      """
+    expect run_command("-w w.csv", input: input) == CommandResult { stdout }
+  })
+}
+
 test "held mistakes are reported in order, each with its own line" with scenarios {
   with_tool(() => {
     result = run_command("-w w.csv", input: "\n[[x, a, y]]\n## \{#a}\n\n# \{#a} [[x]]\n# B")

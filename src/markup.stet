@@ -89,11 +89,6 @@ fn Parser.reject(edit self, mistake: Mistake, size: Int) {
 fn Parser.read_start(edit self) {
   (indent, _) = unicode.split_prefix_where(@rest, is_unseen)
   @keep(indent.size)
-  if @rest.starts_with("\\#") {
-    @skip(1)
-    return @keep(1)
-  }
-
   hashes = @rest.skip(0, "#")
   if hashes == 0 { return }
   (level, size) = if @rest.starts_with("#appendix") {
@@ -113,6 +108,9 @@ fn Parser.read_markup(edit self) {
   if @rest.starts_with("\\[[") or @rest.starts_with("\\\{#") {
     @skip(1)
     @keep(2)
+  } else if @rest.starts_with("\\#") {
+    @skip(1)
+    @keep(@rest.skip(0, "#"))
   } else if @rest.starts_with("[[") and not @rest.starts_with("[[[") {
     @read_reference()
   } else if @rest.starts_with("\{#") {

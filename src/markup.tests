@@ -48,6 +48,11 @@ test "a backslash makes markup plain text" {
   expect parse_line("\\# \\[[a]] \\\{#b}") == [:text("# [[a]] \{#b}")]
 }
 
+test "a backslash makes a whole run of # plain text, anywhere in a line" {
+  expect parse_line("# C\\## \{#a}") == [heading(1, "a"), :text(" C##")]
+  expect parse_line("a\r\\## b \\\\# \{\\#c}") == [:text("a\r## b \\# \{#c}")]
+}
+
 test "markup that can't be read is marked and kept" {
   bad = each("[[", "[[a", "[[a]", "[[]]", "[[^]]", "[[a,]]", "[[a b]]", "[[a,\n")
   expect parse_line(bad) == [:mistake(:bad_reference), :text(bad)]

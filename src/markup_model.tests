@@ -82,9 +82,7 @@ fn model_pieces(line: Str) -> List<Piece> {
   var pieces = List<Piece>(), rest = line
   while rest.char_list().first() is some(c) and is_unseen(c) { rest = copy_char(edit pieces, rest) }
 
-  if rest.starts_with("\\#") {
-    rest = copy_char(edit pieces, rest[1..])
-  } else if rest.starts_with("#") {
+  if rest.starts_with("#") {
     level = rest.bytes.find_where(byte => byte != '#') else rest.size
     title = rest.strip_prefix("#appendix") else rest[level..]
     if ends_word(title) {
@@ -104,6 +102,9 @@ fn model_pieces(line: Str) -> List<Piece> {
     if rest.starts_with("\\[[") or rest.starts_with("\\\{#") {
       pieces.push(:text(rest[1..3]))
       rest = rest[3..]
+    } else if rest.starts_with("\\#") {
+      rest = rest[1..]
+      while rest.starts_with("#") { rest = copy_char(edit pieces, rest) }
     } else if reference_at(rest) is some((reference, after)) {
       pieces.push(:reference(reference))
       rest = after

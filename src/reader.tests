@@ -199,6 +199,53 @@ test "however files are joined, a run that succeeds numbers its headings and cit
   for at in 0..files.size { expect_assembled_rightly(files[at..].first_items(2)) }
 }
 
+// Whatever could change the meaning of a # beside it.
+table Neighbor | written: Str {
+  hash         | "#"
+  appendix     | "appendix"
+  backslash    | "\\"
+  brace        | "\{"
+  label_end    | "a}"
+  space        | " "
+  cr           | "\r"
+  lf           | "\n"
+  unseen       | "\u{feff}"
+}
+
+fn lines_of(text: Str) -> List<Text> {
+  lines = text.split('\n').list()
+  lines[..lines.size - 1].map(line => "{line}\n") + ["{lines[lines.size - 1]}"]
+}
+
+fn expect_escapable(neighbors: [Neighbor], wording: Wording) {
+  text = neighbors.map(neighbor => neighbor.written).join("")
+  each_escaped = text.replace("#", "\\#")
+  runs_escaped = each_escaped.replace("#\\#", "##").replace("#\\#", "##")
+  for written in [each_escaped, runs_escaped] {
+    expect (written, printed(lines_of(written), wording)) == (written, Printed { text })
+    if not text.has('\n') {
+      expect (written, printed(["# {written}. \{#a}\n", "[[a]]"], wording))
+        == (written, Printed { text: "1 {text}.\npunkt 1" })
+    }
+  }
+}
+
+test "any # can be written so that it prints as itself" (neighbors: List<Neighbor>) {
+  expect_escapable(neighbors, swedish())
+}
+
+test "so it can in every short text" {
+  wording = swedish()
+  for a in Neighbor.all {
+    for b in Neighbor.all {
+      for c in Neighbor.all {
+        expect_escapable([a, b, :hash, c], wording)
+        expect_escapable([a, :hash, b, c], wording)
+      }
+    }
+  }
+}
+
 type Name = a | b | c | d | e | f | omitted | also_omitted
 type Names = List<Name> where it.size > 0
 
