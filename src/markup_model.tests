@@ -93,6 +93,7 @@ fn model_pieces(line: Str) -> List<Piece> {
       rest = title
     } else {
       pieces.push(:mistake(:bad_heading))
+      while rest.starts_with("#") { rest = copy_char(edit pieces, rest) }
     }
   }
 
@@ -115,15 +116,14 @@ fn model_pieces(line: Str) -> List<Piece> {
     } else if mistake_at(rest) is some(mistake) {
       pieces.extend([:mistake(mistake), :text(rest[..2])])
       rest = rest[2..]
-    } else {
-      if rest.starts_with("#") and ends_with_break(pieces) {
+    } else if rest.starts_with("#") {
+      if looks_like_heading(rest) or ends_with_break(pieces) {
         pieces.push(:mistake(:misplaced_heading))
       }
 
-      if ["#", "#appendix"].any(mark => rest.strip_prefix(mark) is some(end) and ends_word(end)) {
-        is_run_in = true
-      }
-
+      if looks_like_heading(rest) { is_run_in = true }
+      while rest.starts_with("#") { rest = copy_char(edit pieces, rest) }
+    } else {
       rest = copy_char(edit pieces, rest)
     }
   }
@@ -131,6 +131,11 @@ fn model_pieces(line: Str) -> List<Piece> {
   with_joins_marked(pieces)
     .chunks_by(piece => piece is :text(_))
     .flat_map(run => if run[0] is :text(_) { [Piece.text(plain_text(run))] } else { copy run })
+}
+
+fn looks_like_heading(text: Str) -> Bool {
+  after = text.trim_start_chars("#")
+  ends_word(after) or (after.strip_prefix("appendix") is some(end) and ends_word(end))
 }
 
 fn ends_with_break(pieces: [Piece]) -> Bool {

@@ -181,8 +181,7 @@ fn expect_assembled_rightly(files: [ClauseFile]) {
   if output.has_mistake { return }
 
   for at, file in files {
-    starts_line = at == 0 or files[at - 1].end is not :space | :nothing
-    if starts_line { expect number_on(at, output.text) is not none }
+    expect number_on(at, output.text) is not none
     if output.text.cut_text("({at}: ").1 is some(reference) {
       expect number_on(at, output.text) == numbers_in(reference)[0]
     } else {
@@ -197,6 +196,53 @@ test "however files are joined, a run that succeeds numbers its headings and cit
   // A long contract nearly always has a mistake somewhere, so each stretch is tried by itself too.
   expect_assembled_rightly(files)
   for at in 0..files.size { expect_assembled_rightly(files[at..].first_items(2)) }
+}
+
+// What a file may end with, whole or cut off.
+table Ending | written: Str {
+  nothing    | ""
+  word       | "Slut."
+  space      | " "
+  lf         | "\n"
+  cr         | "\r"
+  unseen     | "\u{feff}"
+  hash       | "#"
+  appendix   | "#appendix"
+  heading    | "# A"
+  backslash  | "\\"
+  brace      | "\{"
+  label      | "\{#b}"
+  brackets   | "[["
+  reference  | "[[a]]"
+}
+
+fn expect_next_heading_noticed(endings: [Ending], wording: Wording) {
+  first = "# \{#a}\n" + endings.map(ending => ending.written).join("")
+  is_escaping = first.trim_end_chars("#").ends_with("\\") or first.ends_with("\\\{")
+  if is_escaping { return }
+  for heading in ["# <0>\n", "##\t<0>", "#appendix\u{a0}<0> \{#c}\n", "\u{feff}#appendix <0>"] {
+    joined = first + heading
+    output = printed(lines_of(joined), wording)
+    number = number_on(0, output.text.replace("\t", " ").replace("\u{a0}", " "))
+    expect (joined, output.has_mistake or number is not none) == (joined, true)
+  }
+}
+
+test "whatever a file ends with, the next one's heading is numbered or the run fails" (
+  endings: List<Ending>,
+) {
+  // A long ending nearly always has a mistake of its own, so each of its tails is tried.
+  wording = swedish()
+  for at in 0..=endings.size { expect_next_heading_noticed(endings[at..], wording) }
+}
+
+test "so it is after every short ending" {
+  wording = swedish()
+  for a in Ending.all {
+    for b in Ending.all {
+      for c in Ending.all { expect_next_heading_noticed([a, b, c], wording) }
+    }
+  }
 }
 
 // Whatever could change the meaning of a # beside it.
