@@ -1,7 +1,9 @@
 # Notes
 
 ## Open questions about the spec
-- **Is a `#` in the middle of a line a mistake?** Taken as no, because of "C#" and "order # 5". So if a file lacks its last newline, and the next starts with a heading that has no label, that heading comes out as "…dagar.# Sekretess" and the run succeeds. With a label, the run fails.
+- **May rule 8 have two more exceptions?** Taken as yes, since each join gives text that's correct as it stands. README.md lists both.
+  - A file ends in a bare `#` or `#appendix`, with no title or space after it. `#` and `# Pris` join to `## Pris`, and `Slut.`, `#` and `5 dagar` to `Slut.#5 dagar`. No rule can tell those from what was meant.
+  - A heading's line ends in `{`, and the next file starts with a heading such as `# a}`. That makes the label `{# a}`. Refusing a space after `{#` would catch it, but would fail contracts that pass today.
 
 ## Rules that must always hold
 1. Every reference shows the number that is printed on its target, and says which appendix that is in if it could be mistaken.
@@ -11,6 +13,7 @@
 5. Output only waits while a reference to a later clause is unresolved.
 6. The rest of my text comes out unchanged and in order, and a run that succeeds shows no labels.
 7. I can write any `#` so that it prints as itself and doesn't fail the run.
+8. If I join files that lack their last newline, each of their headings is numbered or the run fails. The one exception is a file whose last characters escape the next one's `#`.
 
 ## Other rules
 - Citing a clause cites its subclauses, so 2, 3 and 4 become "2–4" even if there is a 3.1. It doesn't work the other way: 3.1 never stands in for 3.
@@ -29,7 +32,9 @@
 - A character that can't be seen doesn't keep a reference apart from a digit.
 - The spaces and tabs before a label are removed with it, unless text follows the label directly.
 - Labels match whether å, ä and ö are stored as one character or two.
-- A line ends at LF or CR LF. A `#` after any other line break, such as a lone CR, U+2028 or a page break that follows text, is a mistake.
+- A line ends at LF or CR LF. An unescaped run of `#` after any other line break, such as a lone CR, U+2028 or a page break that follows text, is a misplaced heading, whatever follows it.
+- A misplaced heading gets one marker, straight before its run of `#`, comes out as written and moves no number. Its message gives both remedies: start a new line, or write `\#`.
+- The `#` of `{#` or `\{#` belongs to that markup, so in `\{## A` only the second is a misplaced heading.
 - Line endings, a missing last newline and byte order marks are kept. Bytes that aren't UTF-8 become U+FFFD.
 - Markers and messages are in English, whatever the table says.
 - The table's words are trusted. Only its rows, its placeholders and what touches them are checked, for the chosen language, before any output.

@@ -28,7 +28,11 @@ A contract is UTF-8 text. All but this markup is copied as it is.
 | `[[e, a, c, b]]`, on one line | punkterna 1–3 och 5 |
 | `\[[`, `\{#`, `\#`, `\##` … | those characters, without the backslash |
 
-A label is made of letters, digits and `-_.:`, and case matters. It can't come after something that looks like a second heading, as when a file without its last newline is joined to the next. So write a title such as "Utveckling i C#" as `# Utveckling i C\# {#cs}`.
+A label is made of letters, digits and `-_.:`, and case matters.
+
+If a file without its last newline is joined to the next, a heading lands in the middle of a line. So a run of `#` there, with or without `appendix`, is a mistake if whitespace follows it or it ends the input. It gets `[!!! MISPLACED HEADING !!!]` and no number, and a label after it is misplaced too. That includes "C# och" and "order # 5", so escape those, as in `# Utveckling i C\# {#cs}`. "#5", "C#," and "villkor.html#pris" are plain text.
+
+A joined heading still passes unnoticed if the file before it ends with characters that escape its `#`, as `\`, `C\#` and `\{` do. Two rarer joins also read as correct text: a file that ends in a bare `#` or `#appendix`, with no title or space after it, and a heading's line that ends in `{` before one such as `# a}`, which makes a label. Ending every file with a newline avoids them all.
 
 A list is put in the contract's order, without repeats. Three or more consecutive clauses with the same parent become a range, and so do appendices. A clause in an appendix is always cited with it: "punkt 2 i bilaga 1". One in the main agreement gets "i huvudavtalet" if the reference stands in an appendix, or also cites one.
 
@@ -36,7 +40,7 @@ A range that you write by hand, such as `[[a]]–[[c]]` or `[[a]]–3`, is your 
 
 A reference can't touch a digit or another reference, even across a full stop, since `[[pris]]5` could read "punkt 15". Put a space between them, or write a footnote's number as `⁵`.
 
-A reference to an omitted clause becomes `[!!! MISSING CLAUSE: label !!!]`. A repeated label, a skipped level, joined numbers, broken markup and text that isn't UTF-8 get similar markers. Each is reported on standard error with its line, the rest of the contract still comes out, and the run fails.
+A reference to an omitted clause becomes `[!!! MISSING CLAUSE: label !!!]`. A repeated label, a skipped level, a misplaced heading, joined numbers, broken markup and text that isn't UTF-8 get similar markers. Each is reported on standard error with its line, the rest of the contract still comes out, and the run fails.
 
 ## The wording table
 
@@ -54,7 +58,8 @@ The proofs start at what the parser makes of each line: its text, heading, refer
 - **Waiting.** Before each line is read, everything has been written, up to the first reference to a clause that hasn't come.
 
 Only tested:
-- **Parsing a line that has markup,** so that its text survives, its label is hidden and goes to the right heading, and no reference is overlooked. Random jumbles of markup, and every jumble of three fragments, are compared with a plain model. Contracts are also assembled from files that end in odd ways.
+- **Parsing a line that has markup,** so that its text survives, its label is hidden and goes to the right heading, and no reference is overlooked. Random jumbles of markup, and every jumble of three fragments, are compared with a plain model.
+- **That a joined file's heading is numbered or fails the run,** and that any `#` can be escaped. Contracts are assembled from files that end in odd ways, and the tests read the finished text.
 - **That a number never runs into the one beside it,** in a contract or in a table. The proofs only say that its digits are there. The tests read the numbers out of the finished text.
 - **Opening the right input, splitting it into lines, and flushing the output,** on a simulated machine and on real pipes.
 - **Reading the table,** choosing its column, and which placeholder gets which value. The output after every line is compared with a second model's, in Swedish and English. What a table's words mean isn't checked at all.

@@ -116,20 +116,23 @@ fn Parser.read_markup(edit self) {
   } else if @rest.starts_with("\{#") {
     @read_label()
   } else if @rest.starts_with("#") {
-    @read_inner_hash()
+    @read_inner_hashes()
   } else {
     @keep(1)
   }
 }
 
-fn Parser.read_inner_hash(edit self) {
+// If a file lacks its last newline, the next file's heading lands in the middle of a line. That
+// can't be told from "C# och", so both are mistakes.
+fn Parser.read_inner_hashes(edit self) {
+  hashes = @rest.skip(0, "#")
+  is_like_heading = is_at_word_end(@rest[hashes..].trim_prefix("appendix"))
   (_, gap) = unicode.split_suffix_where(@text, is_unseen)
-  if gap.chars.any(is_shown_as_line_break) { @add(:mistake(:misplaced_heading)) }
-  @keep(1)
+  if is_like_heading or gap.chars.any(is_shown_as_line_break) { @add(:mistake(:misplaced_heading)) }
+  @keep(hashes)
 
-  // If a file lacks its last newline, the next file's heading lands in the middle of a line. A
-  // label after that may be meant for it, so the line's own heading mustn't take it.
-  if is_at_word_end(@rest.trim_prefix("appendix")) { @heading_at = none }
+  // A later label may be meant for that heading, so the line's own mustn't take it.
+  if is_like_heading { @heading_at = none }
 }
 
 fn Parser.read_reference(edit self) {

@@ -1,8 +1,10 @@
 fn heading(level: Level, label: Text? = none) -> Piece { :heading(Heading { level, label }) }
 fn reference(labels: [Text]) -> Piece { :reference(Reference { labels }) }
 
+const misplaced: Piece = :mistake(:misplaced_heading)
+
 test "plain text is one piece" {
-  line = each("\n", "  Se [1] och \{x}, # 3, a\\b]].\r\n", "no line ending")
+  line = each("\n", "  Se [1] och \{x}, #3, a\\b]].\r\n", "no line ending")
   expect parse_line(line) == [:text(line)]
 }
 
@@ -62,16 +64,33 @@ test "markup that can't be read is marked and kept" {
 
 test "a label has to be a heading's only one" {
   expect parse_line("Slut.# B \{#b}")
-    == [:text("Slut.# B "), :mistake(:misplaced_label), :text("\{#b}")]
+    == [:text("Slut."), misplaced, :text("# B "), :mistake(:misplaced_label), :text("\{#b}")]
   expect parse_line("# \{#a} \{#b}")
     == [heading(1, "a"), :text(" "), :mistake(:misplaced_label), :text("\{#b}")]
 }
 
-test "a title may have a # of its own" {
-  expect parse_line("# \{#a} C# och F#") == [heading(1, "a"), :text(" C# och F#")]
+test "a title may have a # of its own, unless it looks like a heading's" {
   expect parse_line("# Order #5 \{#a}") == [heading(1, "a"), :text(" Order #5")]
+  expect parse_line("# \{#a} C# och F#")
+    == [heading(1, "a"), :text(" C"), misplaced, :text("# och F"), misplaced, :text("#")]
   expect parse_line("# C# \{#a}")
-    == [heading(1), :text(" C# "), :mistake(:misplaced_label), :text("\{#a}")]
+    == [heading(1), :text(" C"), misplaced, :text("# "), :mistake(:misplaced_label), :text("\{#a}")]
+}
+
+test "a run of # in the middle of a line gets one marker, straight before it" {
+  before = each("a", "  Se [1] och \{x}, ", "a\r", "a\u{2028}\u{200b}")
+  run = each("# 3, a\\b]].\r\n", "###\tB", "#\n", "##appendix\u{a0}B", "#appendix")
+  expect parse_line(before + run) == [:text(before), misplaced, :text(run)]
+}
+
+test "after a line break that isn't LF, any run of # does" {
+  expect parse_line("a\r##5") == [:text("a\r"), misplaced, :text("##5")]
+}
+
+test "a # that's part of other markup isn't a misplaced heading" {
+  expect parse_line("# A \{# a } \\\{# b") == [heading(1, "a"), :text(" A \{# b")]
+  expect parse_line("a\{# B") == [:text("a"), :mistake(:bad_label), :text("\{# B")]
+  expect parse_line("\\\{## B") == [:text("\{#"), misplaced, :text("# B")]
 }
 
 test "a heading that isn't UTF-8 is marked, and still counts" {

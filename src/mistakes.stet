@@ -37,7 +37,7 @@ pub fn Mistake.explanation(self) -> Text {
     :duplicate_label(label) => "an earlier heading already has the label {label}"
     :skipped_level => "this heading has no parent at the level above it"
     :bad_heading => "expected a space after a heading's # (write \\# for plain text)"
-    :misplaced_heading => "expected the line before this # to end with LF or CR LF"
+    :misplaced_heading => "a # in the middle of a line: start a new line (LF or CR LF) for a heading, or write \\# for plain text"
     :bad_label => "expected a label such as \{#fees}"
     :misplaced_label => "a heading has only one label, on its line and before any other #"
     :bad_reference => "expected a reference such as [[fees]] or [[fees, term]], on one line"
