@@ -21,3 +21,13 @@ code=0
 "$PROGRAM" -w "$table" in > out 2> err || code=$?
 [ "$code" = 1 ]
 [ "$(wc -l < err)" -eq 200000 ]
+
+# One long line of misplaced headings, and then one long run of #.
+awk 'BEGIN {
+  for (n = 0; n < 100000; n++) printf "a## \\# "
+  for (n = 0; n < 1000000; n++) printf "#"
+}' > in
+code=0
+"$PROGRAM" -w "$table" in > out 2> err || code=$?
+[ "$code" = 1 ]
+[ "$(wc -l < err)" -eq 100001 ]
