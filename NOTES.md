@@ -1,9 +1,7 @@
 # Notes
 
 ## Open questions about the spec
-- **May rule 8 have two more exceptions?** Taken as yes, since each join gives text that's correct as it stands. README.md lists both.
-  - A file ends in a bare `#` or `#appendix`, with no title or space after it. `#` and `# Pris` join to `## Pris`, and `Slut.`, `#` and `5 dagar` to `Slut.#5 dagar`. No rule can tell those from what was meant.
-  - A heading's line ends in `{`, and the next file starts with a heading such as `# a}`. That makes the label `{# a}`. Refusing a space after `{#` would catch it, but would fail contracts that pass today.
+- **Is it enough for rule 9 that the references can't be mistaken?** Taken as yes. The ticket fixes what an item's own line prints, and there the ninth item and a first subitem are both "(i)". If (h), (i), (i) and (j) follow each other, only the author's indents or words show which (i) is the item. The run succeeds, and README.md advises indenting subitems.
 
 ## Rules that must always hold
 1. Every reference shows the number that is printed on its target, and says which appendix that is in if it could be mistaken.
@@ -13,7 +11,12 @@
 5. Output only waits while a reference to a later clause is unresolved.
 6. The rest of my text comes out unchanged and in order, and a run that succeeds shows no labels.
 7. I can write any `#` so that it prints as itself and doesn't fail the run.
-8. If I join files that lack their last newline, each of their headings is numbered or the run fails. The one exception is a file whose last characters escape the next one's `#`.
+8. If I join files that lack their last newline, each of their headings is numbered or the run fails. There are three exceptions:
+   - A file's last characters escape the next one's `#`.
+   - A file ends in a bare `#`, `#appendix`, `#item` or `#subitem`, with no title or space after it.
+   - A heading's line ends in `{`, and the next file starts with a heading such as `# a}`, which makes a label.
+9. With the supplied table, a reader of the finished contract can tell exactly which items a reference names. No two items have one address, and the ninth item, (i), is never taken for a subitem.
+10. Each of these rules for clauses and headings holds for items and subitems too.
 
 ## Other rules
 - Citing a clause cites its subclauses, so 2, 3 and 4 become "2–4" even if there is a 3.1. It doesn't work the other way: 3.1 never stands in for 3.
@@ -27,6 +30,12 @@
 - In a list, the clauses that exist are cited as usual, and a marker follows for each label that's missing.
 - A repeated label keeps pointing to its first heading.
 - A skipped level is numbered 0, as in 2.0.1.
+- An item belongs to the latest clause, at any depth, and a subitem to that clause's latest item. Letters restart only at a heading, and numerals at an item or a heading. Neither changes a heading's number or marker.
+- Every item with no clause in its part of the contract, and every subitem with no item, is a skipped level: "punkt 0 (a)", "punkt 1 (0)(i)". A subitem of such an item gets no marker of its own, and one that lacks both gets just one.
+- Citing a clause cites its items, and citing an item its subitems. One that's cited along with its parent is still listed, and interrupts a range. An item is never a subclause's sibling.
+- An item that ends a range, or comes straight after a sibling in a list, shows only its last bracket, even if it starts a range: "1 (a) och (c)–(e)".
+- `##item` and `##subitem` at the start of a line are mistakes, as `##appendix` is. In the middle of a line, both words count as `appendix` does.
+- A letter that's typed by hand is the author's own text, and isn't checked.
 - A heading may be indented, also by characters that can't be seen, such as a zero-width space. Any other line that starts with `#` is a mistake, so that a mistyped heading can't go unnumbered.
 - Only the backslash straight before a run of `#` is dropped, so `\\#` prints `\#`.
 - A character that can't be seen doesn't keep a reference apart from a digit.
@@ -36,6 +45,7 @@
 - A misplaced heading gets one marker, straight before its run of `#`, comes out as written and moves no number. Its message gives both remedies: start a new line, or write `\#`.
 - The `#` of `{#` or `\{#` belongs to that markup, so in `\{## A` only the second is a misplaced heading.
 - Line endings, a missing last newline and byte order marks are kept. Bytes that aren't UTF-8 become U+FFFD.
-- Markers and messages are in English, whatever the table says.
+- Markers and messages are in English, whatever the table says. They call an item a heading or a clause.
 - The table's words are trusted. Only its rows, its placeholders and what touches them are checked, for the chosen language, before any output.
+- Only a table with no `item` row gets `{number} {item}`. An empty cell in that row is refused, as in any other.
 - If reading fails partway, held text isn't printed.
