@@ -46,6 +46,8 @@ A reference to an omitted clause becomes `[!!! MISSING CLAUSE: label !!!]`. A re
 
 [wording.csv](wording.csv) has a row for each phrase and a column for each language. `--language` picks the column, and is `sv` by default. Change the words as you like, or add a column, but keep every row and each of its `{placeholders}`. Like a reference, a placeholder can't touch a digit or another placeholder. Semicolons may separate the cells, as in a Swedish Excel. `last_number` ends a list of numbers, and `last_group` a list that spans several parts of the contract.
 
+The row `item` joins a clause's number to all the brackets of an address. It has `{number}` and then `{item}`, in that order, and these two may touch, even across a full stop. It's the only row that may be left out, and is then `{number} {item}`.
+
 ## What's proved, and what's only tested
 
 The proofs start at what the parser makes of each line: its text, heading, references and broken markup. They end at the text that's handed to standard output. They hold for every contract and every table that's accepted:

@@ -15,6 +15,7 @@ pub type Phrase =
   | range
   | last_number
   | last_group
+  | item
 
 // The placeholders that a phrase has, in the order that `fill` takes their values.
 fn Phrase.slots(self) -> List<Text> {
@@ -25,6 +26,7 @@ fn Phrase.slots(self) -> List<Text> {
     :in_appendix => ["clauses", "number"]
     :range => ["first", "last"]
     :last_number | :last_group => ["others", "last"]
+    :item => ["number", "item"]
   }
 }
 
@@ -69,13 +71,19 @@ pub fn Wording.parse(text: Str, language: Str) -> Wording {
       fail invalid("{name} in {language} must have {slots}, and no other braces")
     }
 
-    if joins_numbers(parts) {
+    if phrase is :item and parts.filter(part => part is :slot(_)) != [:slot(0), :slot(1)] {
+      fail invalid("{name} in {language} must have \{number} before \{item}")
+    }
+
+    // An item starts with a bracket, so it can't run into its clause's number.
+    if joins_numbers(parts, may_slots_touch: phrase is :item) {
       fail invalid("{name} in {language} would join two numbers into one")
     }
 
     templates[phrase] = parts
   }
 
+  if not templates.has(:item) { templates[:item] = [:slot(0), :words(" "), :slot(1)] }
   for phrase in Phrase.all {
     if not templates.has(phrase) { fail invalid("{phrase.name} has no row") }
   }
@@ -113,14 +121,16 @@ fn parse_template(cell: Str, slots: [Text]) -> List<Part>? {
 
 // Any value may begin or end with a digit. There are words, which may be empty, on both sides of
 // each slot.
-fn joins_numbers(parts: [Part]) -> Bool {
+fn joins_numbers(parts: [Part], may_slots_touch: Bool) -> Bool {
   for at, part in parts {
     :words(words) = part else continue
     follows_slot = at > 0
     precedes_slot = at < parts.size - 1
     if follows_slot and seams.joins_number_before(words) { return true }
     if precedes_slot and seams.joins_number_after(words) { return true }
-    if follows_slot and precedes_slot and seams.joins_both(words) { return true }
+    if follows_slot and precedes_slot and not may_slots_touch and seams.joins_both(words) {
+      return true
+    }
   }
 
   false

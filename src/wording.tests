@@ -43,4 +43,47 @@ test "a table needs one row for each phrase, and one column for the language" {
   expect refusal(edited("punkt ", "\"punkt ")) is not none
 }
 
+const item_row = "item,\{number} \{item},\{number}\{item}\n"
+
+fn with_item(cell: Str) -> Text { edited(item_row, "item,{cell},\{number}\{item}\n") }
+
+test "the supplied table puts a space before an item in Swedish, and none in English" {
+  expect swedish().fill(:item, ["1.1", "(b)"]) == "1.1 (b)"
+  expect english().fill(:item, ["1.1", "(b)"]) == "1.1(b)"
+}
+
+test "a table with no row for items puts a space there" {
+  expect Wording.parse(edited(item_row, ""), each("sv", "en")).fill(:item, ["1", "(b)"]) == "1 (b)"
+}
+
+test "an item may touch its number, even across a full stop" {
+  between = each("", ".", "\u{200b}", " led ")
+  expect Wording.parse(with_item("\{number}{between}\{item}"), "sv").fill(:item, ["1", "(b)"])
+    == "1{between}(b)"
+}
+
+test "an item comes after its number" {
+  expect refusal(with_item("\{item} i \{number}"))
+    == "item in sv must have \{number} before \{item}"
+  expect refusal(with_item("\{item} i \{number}"), "en") is none
+}
+
+test "the row for items is otherwise checked like any other" {
+  for cell in ["", "\{number}", "\{item}", "\{number}\{item}\{item}", "\{number}\{item}\{x}"] {
+    expect refusal(with_item(cell))
+      == "item in sv must have \{number} once and \{item} once, and no other braces"
+  }
+
+  for cell in [
+    "5\{number}\{item}",
+    "\{number}.5 \{item}",
+    "\{number} 5\{item}",
+    "\{number}\{item}5",
+  ] {
+    expect refusal(with_item(cell)) == "item in sv would join two numbers into one"
+  }
+
+  expect refusal(table_text() + item_row) == "item has two rows"
+}
+
 test "any text is read or refused" (table: Text) { _ = refusal("phrase,sv\n{table}") }
