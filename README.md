@@ -22,13 +22,19 @@ A contract is UTF-8 text. All but this markup is copied as it is.
 |-|-|
 | `# Pris`, `## Arvode`, `### …` at the start of a line | 1 Pris, 1.1 Arvode, 1.1.1 … |
 | `#appendix Prislista` | Bilaga 1 Prislista, after which clauses restart at 1 |
-| `{#pris}` anywhere on a heading's line | nothing: it's that heading's hidden label |
+| `#item` at the start of a line | (a), (b) … (z), (aa), (ab) … |
+| `#subitem` | (i), (ii), (iii), (iv) … |
+| `{#pris}` anywhere on a heading's or an item's line | nothing: it's their hidden label |
 | `[[pris]]` | punkt 1 |
 | `[[^pris]]` | Punkt 1, to start a sentence |
 | `[[e, a, c, b]]`, on one line | punkterna 1–3 och 5 |
 | `\[[`, `\{#`, `\#`, `\##` … | those characters, without the backslash |
 
-A label is made of letters, digits and `-_.:`, and case matters.
+A label is made of letters, digits and `-_.:`, and case matters. Headings and items share one set of labels.
+
+An item belongs to the latest clause, and a subitem to that clause's latest item. Letters restart at each heading, and run on past plain text. A reference gives the whole address, as in "punkt 1.1 (b)(ii) i bilaga 2". The ninth item and a first subitem both print (i) on their own lines, so indent your subitems.
+
+A letter that you type, at the start of a line or as in `[[pris]] (b)` or `[[pris]](b)`, is your own text and isn't checked. It stays the same when an item is left out, and the run succeeds. Write `#item` with a label, and cite that instead.
 
 If a file without its last newline is joined to the next, a heading lands in the middle of a line. So a run of `#` there, with or without `appendix`, is a mistake if whitespace follows it or it ends the input. It gets `[!!! MISPLACED HEADING !!!]` and no number, and a label after it is misplaced too. That includes "C# och" and "order # 5", so escape those, as in `# Utveckling i C\# {#cs}`. "#5", "C#," and "villkor.html#pris" are plain text.
 

@@ -4,7 +4,7 @@ part filter_spec, proofs/filter
 
 import ./markup { Piece, Reference }
 import ./mistakes { Mistake }
-import ./outline { Outline, Place }
+import ./outline { Level, Outline, Place, place_of }
 import ./phrasing { Citation }
 import ./ranges
 import ./wording { Wording }
@@ -45,7 +45,7 @@ pub type Filter {
   }
 
   // Numbering never goes back, and no number that a reference has shown changes later.
-  claim every method { old @outline.latest <= @outline.latest }
+  claim every method { (old @outline).latest() <= @outline.latest() }
   claim every method {
     every label, place in old @outline.places { @outline.places.get(label) == place }
   }
@@ -84,7 +84,7 @@ fn Filter.add_piece(edit self, take piece: Piece) {
     :mistake(mistake) => :ready(Output { line, content: :text(""), mistakes: [mistake] })
     :heading(heading) => :ready(number_heading(edit @outline, heading, line))
     :reference(reference) =>
-      :pending(Pending { line, reference, is_from_appendix: @outline.latest[0] != 0 })
+      :pending(Pending { line, reference, is_from_appendix: @outline.heading[0] != 0 })
   }
 
   prove is_outline_of(@outline, @pieces)
@@ -101,14 +101,15 @@ fn Filter.add_piece(edit self, take piece: Piece) {
 
 fn number_heading(edit outline: Outline, heading: markup.Heading, line: Size) -> Output {
   // The heading shows a new number.
-  claim result.content == :number(outline.latest) and old outline.latest < outline.latest
+  claim result.content is :number(place) and place == outline.latest()
+  claim (old outline).latest() < outline.latest()
 
   // References to its label will get that number, unless the label was taken, which is marked.
   claim if heading.label is some(label) {
     if (old outline.places).has(label) {
       result.mistakes.has(:duplicate_label(label))
     } else {
-      outline.places.get(label) == outline.latest
+      outline.places.get(label) == outline.latest()
     }
   }
 

@@ -77,3 +77,35 @@ test "a repeated label and a skipped level are marked" {
     "",
   ]
 }
+
+test "letters restart at each heading, and numerals at each item too" {
+  lines: [Str] = [
+    "# A\n", "#item\n", "#subitem\n", "Text\n", "#subitem\n", "#item\n", "#subitem\n", "## B\n",
+    "#item",
+  ]
+  expect flow(lines).join("") == "1 A\n(a)\n(i)\nText\n(ii)\n(b)\n(i)\n1.1 B\n(a)"
+}
+
+test "a reference to an item waits for it, and gives its whole address" {
+  expect flow(["[[^a]]\n", "#appendix\n", "#\n", "#item \{#a}\n", "#subitem \{#b} [[b]]"]) == [
+    "",
+    "",
+    "",
+    "Punkt 1 (a) i bilaga 1\nBilaga 1\n1\n(a)\n",
+    "(i) punkt 1 (a)(i) i bilaga 1",
+    "",
+  ]
+}
+
+const skipped = "[!!! SKIPPED LEVEL !!!]"
+
+test "an item doesn't stand in for the clause that a heading lacks" {
+  expect flow(["#item \{#a}\n", "#subitem\n", "## \{#b}\n", "#item \{#c}\n", "[[c, b, a]]"])
+      .join("")
+    == "(a) {skipped}\n(i)\n0.1 {skipped}\n(a)\npunkterna 0 (a), 0.1 och 0.1 (a)"
+}
+
+test "each subitem that has no item is marked once" {
+  expect flow(["#subitem\n", "#subitem \{#a}\n", "[[a]]"]).join("")
+    == "(i) {skipped}\n(ii) {skipped}\npunkt 0 (0)(ii)"
+}

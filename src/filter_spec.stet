@@ -3,13 +3,34 @@
 
 part of filter
 
-// The place of the last heading among the pieces.
+// The place of the last heading or item among the pieces.
 spec fn latest_place(pieces: [Piece]) -> [Int] {
-  claim result.size >= 1
+  place_of(latest_heading(pieces), latest_brackets(pieces))
+}
+
+// Items make no difference to a heading's number.
+spec fn latest_heading(pieces: [Piece]) -> [Int] {
+  claim result.size >= 1 and every number in result { number >= 0 }
 
   last = pieces.last() else return [0]
-  before = latest_place(pieces[..pieces.size - 1])
-  if last is :heading(heading) { next_place(before, heading.level) } else { before }
+  before = latest_heading(pieces[..pieces.size - 1])
+  if last is :heading(heading) and heading.level is :depth(depth) {
+    next_place(before, depth)
+  } else {
+    before
+  }
+}
+
+// The counts of the last item or subitem, unless a heading has come since.
+spec fn latest_brackets(pieces: [Piece]) -> [Int] {
+  last = pieces.last() else return []
+  before = latest_brackets(pieces[..pieces.size - 1])
+  :heading(heading) = last else return before
+  match heading.level {
+    :depth(_) => []
+    :item => [(before.get(0) else 0) + 1]
+    :subitem => [before.get(0) else 0, (before.get(1) else 0) + 1]
+  }
 }
 
 // A heading keeps the numbers above its level, and counts on by one at its own.
@@ -51,7 +72,7 @@ spec fn is_part_for(part: Output, pieces: [Piece], at: Int) -> Bool {
     and cites_targets(citation.runs, reference.labels, pieces)
     and ranges.are_in_order(citation.runs)
     and ranges.are_joined(citation.runs)
-    and citation.is_from_appendix == (latest_place(pieces[..at])[0] != 0)
+    and citation.is_from_appendix == (latest_heading(pieces[..at])[0] != 0)
     and citation.is_capitalized == reference.is_capitalized
     and marks_missing(part.mistakes, reference.labels, pieces)
 }
@@ -79,15 +100,23 @@ spec fn is_ready_for(part: Output, pieces: [Piece]) -> Bool {
       and place == latest_place(pieces)
       and part.mistakes == heading_mistakes(
         heading,
-        latest_place(earlier),
+        lacks_parent(heading.level, earlier),
         heading.label is some(label) and target(earlier, label) is not none,
       )
     :reference(_) => false
   }
 }
 
-spec fn heading_mistakes(heading: markup.Heading, before: [Int], is_taken: Bool) -> [Mistake] {
-  skipped: List<Mistake> = if heading.level > before.size { [:skipped_level] } else { [] }
+spec fn lacks_parent(level: Level, earlier: [Piece]) -> Bool {
+  match level {
+    :depth(depth) => depth > latest_heading(earlier).size
+    :item => latest_heading(earlier).size < 2
+    :subitem => (latest_brackets(earlier).first() else 0) == 0
+  }
+}
+
+spec fn heading_mistakes(heading: markup.Heading, is_orphan: Bool, is_taken: Bool) -> [Mistake] {
+  skipped: List<Mistake> = if is_orphan { [:skipped_level] } else { [] }
   if is_taken and heading.label is some(label) {
     skipped + [:duplicate_label(label)]
   } else {
@@ -101,12 +130,13 @@ spec fn is_held_for(held: Held, pieces: [Piece]) -> Bool {
   match held {
     :ready(part) => is_ready_for(part, pieces)
     :pending(pending) => last == :reference(pending.reference)
-      and pending.is_from_appendix == (latest_place(pieces[..pieces.size - 1])[0] != 0)
+      and pending.is_from_appendix == (latest_heading(pieces[..pieces.size - 1])[0] != 0)
   }
 }
 
 spec fn is_outline_of(outline: Outline, pieces: [Piece]) -> Bool {
-  outline.latest == latest_place(pieces)
+  outline.heading == latest_heading(pieces)
+    and outline.brackets == latest_brackets(pieces)
     and every label: Text { outline.places.get(label) == target(pieces, label) }
 }
 

@@ -5,10 +5,18 @@ import ./mistakes { Mistake }
 import ./outline { Level }
 import ./seams
 
+// An item or a subitem is read as a heading too, at a level of its own.
 pub data Heading { level: Level, label: Text? = none }
 pub data Reference { labels: List<Text>, is_capitalized: Bool = false }
 
 pub type Piece = text(Text) | heading(Heading) | reference(Reference) | mistake(Mistake)
+
+// The words that may follow a heading's #.
+table Keyword | level: Level {
+  appendix    | :depth(0)
+  item        | :item
+  subitem     | :subitem
+}
 
 const markup_starts = ascii_set("\\[\{#")
 const brackets = ascii_set("[]")
@@ -91,10 +99,10 @@ fn Parser.read_start(edit self) {
   @keep(indent.size)
   hashes = @rest.skip(0, "#")
   if hashes == 0 { return }
-  (level, size) = if @rest.starts_with("#appendix") {
-    (0, "#appendix".size)
+  (level, size) = if hashes == 1 and keyword_at(@rest[1..]) is some(keyword) {
+    (keyword.level, 1 + keyword.name.size)
   } else {
-    (hashes, hashes)
+    (Level.depth(hashes), hashes)
   }
 
   // Without a space, a title that starts with a digit would run into the number.
@@ -158,6 +166,10 @@ fn Parser.read_label(edit self) {
 
   // The space before the label goes too, unless it's all that keeps two words apart.
   if is_at_word_end(@rest) { @text.truncate(@text.trim_end_chars(blanks).size) }
+}
+
+fn keyword_at(text: Str) -> Keyword? {
+  Keyword.all.first_where(keyword => text.starts_with(keyword.name))
 }
 
 // Returns the text before `close`. Giving up at the first delimiter keeps a line that's full of

@@ -1,4 +1,7 @@
-fn heading(level: Level, label: Text? = none) -> Piece { :heading(Heading { level, label }) }
+fn heading(depth: Size, label: Text? = none) -> Piece {
+  :heading(Heading { level: :depth(depth), label })
+}
+
 fn reference(labels: [Text]) -> Piece { :reference(Reference { labels }) }
 
 const misplaced: Piece = :mistake(:misplaced_heading)
@@ -19,6 +22,16 @@ test "a heading has a level, and its label is hidden" {
 test "a heading may be indented, or follow a page break or a byte order mark" {
   start = each("  ", "\t", "\u{feff}", "\u{a0}", "\u{2003}", "\u{c}")
   expect parse_line("{start}# A") == [:text(start), heading(1), :text(" A")]
+}
+
+test "an item or a subitem stands where a heading would, and takes a label as it does" {
+  (written, level) = each(("#item", Level.item), ("#subitem", Level.subitem))
+  expect parse_line(written) == [:heading(Heading { level })]
+  expect parse_line(" \u{200b}{written}\tA \{#a}\n")
+    == [:text(" \u{200b}"), :heading(Heading { level, label: "a" }), :text("\tA\n")]
+  for bad in ["{written}s", "{written}5", "#{written} A", "{written}appendix A"] {
+    expect parse_line(bad) == [:mistake(:bad_heading), :text(bad)]
+  }
 }
 
 test "a label takes only spaces and tabs with it" {

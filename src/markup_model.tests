@@ -30,9 +30,11 @@ const fragments: List<Text> = [
   "\u{a0}",
   ".",
   "\u{200b}",
+  "#item",
+  "#subitem",
 ]
 
-type Fragment = Int where 0 <= it < 25
+type Fragment = Int where 0 <= it < 27
 
 // These know only the characters that the fragments have.
 fn is_space(c: Char) -> Bool { c is ' ' | '\t' | '\r' | '\n' | '\u{c}' | '\u{a0}' }
@@ -71,6 +73,14 @@ fn label_at(text: Str) -> (Text, Str)? {
   (try label_in(body), try after)
 }
 
+fn heading_at(text: Str) -> (Heading, Str) {
+  if text.strip_prefix("#appendix") is some(title) { return (Heading { level: :depth(0) }, title) }
+  if text.strip_prefix("#item") is some(title) { return (Heading { level: :item }, title) }
+  if text.strip_prefix("#subitem") is some(title) { return (Heading { level: :subitem }, title) }
+  depth = text.bytes.find_where(byte => byte != '#') else text.size
+  (Heading { level: :depth(depth) }, text[depth..])
+}
+
 // Moves one character from the line to the pieces.
 fn copy_char(edit pieces: List<Piece>, rest: Str) -> Str {
   c = rest.char_list()[0]
@@ -83,13 +93,9 @@ fn model_pieces(line: Str) -> List<Piece> {
   while rest.char_list().first() is some(c) and is_unseen(c) { rest = copy_char(edit pieces, rest) }
 
   if rest.starts_with("#") {
-    level = rest.bytes.find_where(byte => byte != '#') else rest.size
-    title = rest.strip_prefix("#appendix") else rest[level..]
+    (heading, title) = heading_at(rest)
     if ends_word(title) {
-      pieces.push(:heading(Heading {
-        level: if rest.starts_with("#appendix") { 0 } else { level },
-      }))
-
+      pieces.push(:heading(heading))
       rest = title
     } else {
       pieces.push(:mistake(:bad_heading))

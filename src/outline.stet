@@ -1,14 +1,25 @@
-// Gives each heading its number, and remembers which label names which heading.
+// Gives each heading and item its number, and remembers which label names which.
 
-// Where a heading stands. The first item is its appendix, or 0 in the main agreement, and the rest
-// is its clause number. So [0, 4, 2] is clause 4.2, [1] is appendix 1, and [1, 3] is its clause 3.
-// Places compare in the order of the document.
+// Where a heading or an item stands. The first number is its appendix, or 0 in the main agreement,
+// and then comes its clause number. So [0, 4, 2] is clause 4.2, [1] is appendix 1, and [1, 3] is
+// its clause 3. An item goes on from its heading's place with `items_mark`, and then a count for
+// each bracket, so [0, 4, items_mark, 2, 1] is 4 (b)(i).
+// Places compare in the order of the document, and siblings differ only in their last number.
 pub type Place = List<Int> where it.size >= 1
 
-// 0 is an appendix, 1 a clause, 2 a subclause, and so on.
-pub type Level = Size
+// It's below any clause's number, since a clause's items come before its subclauses.
+pub const items_mark = -1
 
-pub type Outline { pub readonly latest: Place = [0], pub readonly places: Map<Text, Place> = Map() }
+// A heading's depth is 0 for an appendix, 1 for a clause, 2 for a subclause, and so on.
+pub type Level = depth(Size) | item | subitem
+
+pub type Outline {
+  pub readonly heading: Place = [0],      // the latest one
+  pub readonly brackets: List<Int> = [],  // the counts of the latest item or subitem under it
+  pub readonly places: Map<Text, Place> = Map(),
+}
+  claim every number in @heading { number > items_mark }
+
   // A label keeps its place, so a reference that has been printed can't go stale.
   claim every method {
     every label, place in old @places { @places.get(label) == place }
@@ -16,19 +27,38 @@ pub type Outline { pub readonly latest: Place = [0], pub readonly places: Map<Te
 
 pub fn Outline.new() -> Outline { Outline {} }
 
-// Whether a heading at this level would have no parent, as a 1.1.1 straight after 1 would.
-pub fn Outline.would_skip(self, level: Level) -> Bool { level > @latest.size }
+pub spec fn place_of(heading: [Int], brackets: [Int]) -> [Int] {
+  if brackets.size == 0 { heading } else { heading + [items_mark] + brackets }
+}
 
-// Numbers the next heading. A label that's already taken stays with its first heading.
+pub spec fn Outline.latest(self) -> [Int] { place_of(@heading, @brackets) }
+
+// Returns the place of the heading, and the counts of any brackets that follow it.
+pub fn split_place(place: [Int]) -> ([Int], [Int]) {
+  at = place.find(items_mark) else return (place, [])
+  (place[..at], place[at + 1..])
+}
+
+// Whether the next one at this level would have no parent, as a 1.1.1 straight after 1 would.
+pub fn Outline.would_skip(self, level: Level) -> Bool {
+  match level {
+    :depth(depth) => depth > @heading.size
+    :item => @heading.size == 1
+    :subitem => @brackets.is_empty() or @brackets[0] == 0
+  }
+}
+
+// Numbers the next heading or item. A label that's already taken stays with the first to have it.
 pub fn Outline.add_heading(edit self, level: Level, label: Text?) -> Place {
-  claim result == @latest and result.size == level + 1
-
-  // It counts on by one at its own level, and keeps the numbers above it.
-  claim result[level] == (old @latest.get(level) else 0) + 1
-  claim every above in 0..level { result[above] == (old @latest.get(above) else 0) }
+  claim result == @latest()
+  claim match level {
+    :depth(depth) => counts_on(old @heading, @heading, depth) and @brackets.is_empty()
+    :item => @heading == old @heading and counts_on(old @brackets, @brackets, 0)
+    :subitem => @heading == old @heading and counts_on(old @brackets, @brackets, 1)
+  }
 
   // Numbers only go up, so none is given twice.
-  claim old @latest < result
+  claim (old self).latest() < result
 
   claim every name: Text {
     if label == name and not (old @places).has(name) {
@@ -38,10 +68,30 @@ pub fn Outline.add_heading(edit self, level: Level, label: Text?) -> Place {
     }
   }
 
+  match level {
+    :depth(depth) => {
+      @heading = counted_on(@heading, depth)
+      @brackets.clear()
+    }
+    :item => @brackets = counted_on(@brackets, 0)
+    :subitem => @brackets = counted_on(@brackets, 1)
+  }
+
+  place: Place = if level is :depth(_) { @heading } else { @heading + [items_mark] + @brackets }
+  if label is some(name) and not @places.has(name) { @places[name] = place }
+  place
+}
+
+// It counts on by one at its own level, and keeps the numbers above it.
+spec fn counts_on(before: [Int], after: [Int], level: Int) -> Bool {
+  after.size == level + 1
+    and after.last() == (before.get(level) else 0) + 1
+    and every above in 0..level { after[above] == (before.get(above) else 0) }
+}
+
+fn counted_on(numbers: [Int], level: Size) -> List<Int> {
   // A level that the document hasn't reached counts as 0.
-  var place = List.filled_by(level + 1, at => @latest.get(at) else 0)
-  place[level] += 1
-  @latest = place
-  if label is some(name) and not @places.has(name) { @places[name] = @latest }
-  @latest
+  var next = List.filled_by(level + 1, at => numbers.get(at) else 0)
+  next[level] += 1
+  next
 }

@@ -1,6 +1,6 @@
-fn places_for(levels: [Level]) -> List<Place> {
+fn places_for(depths: [Size]) -> List<Place> {
   var outline = Outline.new()
-  levels.map(level => outline.add_heading(level, none))
+  depths.map(depth => outline.add_heading(:depth(depth), none))
 }
 
 test "numbers nest, and restart under each parent" {
@@ -13,14 +13,14 @@ test "numbers restart in each appendix" {
 }
 
 test "a skipped level is noticed, and numbered 0" {
-  expect not Outline.new().would_skip(1)
-  expect Outline.new().would_skip(2)
+  expect not Outline.new().would_skip(:depth(1))
+  expect Outline.new().would_skip(:depth(2))
   expect places_for([1, 3, 3, 2]) == [[0, 1], [0, 1, 0, 1], [0, 1, 0, 2], [0, 1, 1]]
 }
 
 test "a label stays with its first heading" {
   var outline = Outline.new()
-  first = outline.add_heading(1, "fees")
-  _ = outline.add_heading(1, "fees")
+  first = outline.add_heading(:depth(1), "fees")
+  _ = outline.add_heading(:depth(1), "fees")
   expect outline.places.get("fees") == first
 }

@@ -3,7 +3,8 @@
 part phrasing_spec, proofs/phrasing
 
 import unicode
-import ./outline { Place }
+import ./brackets { item_text, subitem_text }
+import ./outline { Place, split_place }
 import ./proofs/text { contains_sides, join_contains }
 import ./ranges { Run, first_place, last_place }
 import ./wording { Phrase, Wording }
@@ -26,11 +27,32 @@ fn number_text(place: [Int]) -> Text {
   shown.map(number => "{number}").join(".")
 }
 
+// What a heading or an item shows of its place. An item shows only its last bracket.
+fn own_text(place: [Int]) -> Text {
+  (_, counts) = split_place(place)
+  match counts {
+    [] => number_text(place)
+    [item] => item_text(item)
+    [_, subitem, ..] => subitem_text(subitem)
+  }
+}
+
+// A clause's number, with all the brackets of an item or a subitem.
+fn address_text(place: [Int], wording: Wording) -> Text {
+  (heading, counts) = split_place(place)
+  item = counts.first() else return number_text(place)
+  var brackets = item_text(item)
+  if counts.get(1) is some(subitem) { brackets.add(subitem_text(subitem)) }
+
+  // An item that has no clause is cited under 0, and not under its appendix's number.
+  wording.fill(:item, [if heading.size == 1 { "0" } else { number_text(heading) }, brackets])
+}
+
 pub fn heading_text(place: Place, wording: Wording) -> Text {
   claim result == heading_words(place, wording)
   claim result.contains(digits(place))
 
-  number = number_text(place)
+  number = own_text(place)
   proof wording.shows_value(:appendix_heading, [number], 0)
   if place.size == 1 { wording.fill(:appendix_heading, [number]) } else { number }
 }
@@ -68,8 +90,8 @@ fn group_text(runs: [Run], names_main: Bool, wording: Wording) -> Text {
 fn run_items(run: Run, wording: Wording) -> List<Text> {
   claim result == run_words(run, wording)
 
-  first = number_text(run.parent + [run.first])
-  last = number_text(run.parent + [run.last])
+  first = address_text(run.parent + [run.first], wording)
+  last = address_text(run.parent + [run.last], wording)
   match run.last - run.first {
     0 => [first]
     1 => [first, last]

@@ -18,8 +18,8 @@ proof fn places_rise(pieces: [Piece], count: Int) {
 
   earlier = pieces[..pieces.size - 1]
   if count < earlier.size { places_rise(earlier, count) }
-  if pieces.last() is some(:heading(heading)) {
-    next_place_is_later(latest_place(earlier), heading.level)
+  if pieces.last() is some(:heading(heading)) and heading.level is :depth(depth) {
+    next_place_is_later(latest_heading(earlier), depth)
   }
 }
 
