@@ -134,7 +134,8 @@ fn Parser.read_markup(edit self) {
 // can't be told from "C# och", so both are mistakes.
 fn Parser.read_inner_hashes(edit self) {
   hashes = @rest.skip(0, "#")
-  is_like_heading = is_at_word_end(@rest[hashes..].trim_prefix("appendix"))
+  keyword = keyword_at(@rest[hashes..])?.name else ""
+  is_like_heading = is_at_word_end(@rest[hashes + keyword.size..])
   (_, gap) = unicode.split_suffix_where(@text, is_unseen)
   if is_like_heading or gap.chars.any(is_shown_as_line_break) { @add(:mistake(:misplaced_heading)) }
   @keep(hashes)

@@ -92,8 +92,21 @@ test "a title may have a # of its own, unless it looks like a heading's" {
 
 test "a run of # in the middle of a line gets one marker, straight before it" {
   before = each("a", "  Se [1] och \{x}, ", "a\r", "a\u{2028}\u{200b}")
-  run = each("# 3, a\\b]].\r\n", "###\tB", "#\n", "##appendix\u{a0}B", "#appendix")
+  run = each(
+    "# 3, a\\b]].\r\n",
+    "###\tB",
+    "#\n",
+    "##appendix\u{a0}B",
+    "#appendix",
+    "#item B",
+    "##subitem",
+  )
   expect parse_line(before + run) == [:text(before), misplaced, :text(run)]
+}
+
+test "a longer word after a # in the middle of a line is plain text" {
+  line = each("a#items B", "a#subitem, B", "a#appendixitem B", "a#sub B")
+  expect parse_line(line) == [:text(line)]
 }
 
 test "after a line break that isn't LF, any run of # does" {

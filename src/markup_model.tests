@@ -141,7 +141,9 @@ fn model_pieces(line: Str) -> List<Piece> {
 
 fn looks_like_heading(text: Str) -> Bool {
   after = text.trim_start_chars("#")
-  ends_word(after) or (after.strip_prefix("appendix") is some(end) and ends_word(end))
+  ["", "appendix", "item", "subitem"].any(
+    word => after.strip_prefix(word) is some(end) and ends_word(end)
+  )
 }
 
 fn ends_with_break(pieces: [Piece]) -> Bool {

@@ -208,6 +208,8 @@ table Ending | written: Str {
   unseen     | "\u{feff}"
   hash       | "#"
   appendix   | "#appendix"
+  item       | "#item"
+  subitem    | "#subitem"
   heading    | "# A"
   backslash  | "\\"
   brace      | "\{"
@@ -225,6 +227,13 @@ fn expect_next_heading_noticed(endings: [Ending], wording: Wording) {
     output = printed(lines_of(joined), wording)
     number = number_on(0, output.text.replace("\t", " ").replace("\u{a0}", " "))
     expect (joined, output.has_mistake or number is not none) == (joined, true)
+  }
+
+  // The first file has an item, so that a subitem doesn't fail the run for the lack of one.
+  for item in ["#item <0> \{#c}\n", "\u{feff} #item <0>", "#subitem <0>\n"] {
+    joined = first.replace("\{#a}\n", "\{#a}\n#item\n") + item
+    output = printed(lines_of(joined), wording)
+    expect (joined, output.has_mistake or output.text.contains(") <0>")) == (joined, true)
   }
 }
 
@@ -249,6 +258,8 @@ test "so it is after every short ending" {
 table Neighbor | written: Str {
   hash         | "#"
   appendix     | "appendix"
+  item         | "item"
+  subitem      | "subitem"
   backslash    | "\\"
   brace        | "\{"
   label_end    | "a}"
