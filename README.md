@@ -42,6 +42,8 @@ A joined heading still passes unnoticed if the file before it ends with characte
 
 A list is put in the contract's order, without repeats. Three or more consecutive clauses with the same parent become a range, and so do appendices. A clause in an appendix is always cited with it: "punkt 2 i bilaga 1". One in the main agreement gets "i huvudavtalet" if the reference stands in an appendix, or also cites one.
 
+A list may mix items with clauses and appendices, and 1 (b) comes before 1.1. The items of one clause form ranges too, and so do the subitems of one item. One that ends a range or comes straight after such a sibling shows only its last bracket, as in "punkterna 1.1 (a)–(c) och (e)". Any other shows its whole address, as in "punkterna 1.1 (b)(ii) och 1.1 (c)".
+
 A range that you write by hand, such as `[[a]]–[[c]]` or `[[a]]–3`, is your own text and isn't checked. It takes in whichever clauses come to stand between its ends, and a typed number doesn't follow a renumbering. Write `[[a, b, c]]` instead, with every clause that you mean.
 
 A reference can't touch a digit or another reference, even across a full stop, since `[[pris]]5` could read "punkt 15". Put a space between them, or write a footnote's number as `⁵`.

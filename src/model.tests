@@ -9,7 +9,7 @@ import ./samples { english, swedish }
 type Target = Int where 0 <= it < 10
 type Targets = List<Target> where it.size > 0
 data Cite { targets: Targets, is_capitalized: Bool = false }
-type Kind = appendix | clause | subclause | subsubclause | prose
+type Kind = appendix | clause | subclause | subsubclause | item | subitem | prose
 type Label = own | own_at_end | unlabeled | borrowed(Target)
 data Line { kind: Kind, label: Label = :own, cites: List<Cite> = [] }
 
@@ -26,10 +26,26 @@ data Entry {
   appendix: Int,
   prefix: Text,
   count: Int,
+  last: Text,  // the end of its number, or its last bracket
+  is_item: Bool,
   printed: Text,
 }
 
-fn Entry.number(self) -> Text { "{@prefix}{@count}" }
+fn Entry.number(self) -> Text { "{@prefix}{@last}" }
+
+const alphabet = "abcdefghijklmnopqrstuvwxyz"
+const numerals: List<Text> = ["", "i", "ii", "iii", "iv", "v", "vi", "vii", "viii", "ix"]
+
+// These go further than a generated contract does.
+fn letter(count: Int) -> Text {
+  letters = alphabet.char_list().map(c => "{c}")
+  (["0"] + letters + letters.flat_map(first => letters.map(second => first + second)))[count]
+}
+
+fn numeral(count: Int) -> Text {
+  tens: [Str] = ["", "x", "xx", "xxx", "xl", "l", "lx", "lxx", "lxxx", "xc"]
+  "{tens[count / 10]}{numerals[count % 10]}"
+}
 
 fn label_of(line: Line, earlier_headings: Int) -> Int? {
   match line.label {
@@ -51,6 +67,8 @@ fn source_lines(lines: [Line]) -> List<Text> {
       :clause => "# Rubrik"
       :subclause => "## Rubrik"
       :subsubclause => "### Rubrik"
+      :item => "#item Rubrik"
+      :subitem => "#subitem Rubrik"
       :prose => "Text"
     }
 
@@ -74,8 +92,10 @@ fn source_lines(lines: [Line]) -> List<Text> {
 
 fn entries_of(lines: [Line], language: Language) -> List<Entry> {
   var entries = List<Entry>(), appendix = 0, a = 0, b = 0, c = 0, depth = 0
+  var clause = "0", item = 0, subitem = 0
+  space = if language is :sv { " " } else { "" }
   for at, line in lines {
-    var prefix = "", count = 0, level = 0
+    var prefix = "", count = 0, level = 0, bracket = ""
     match line.kind {
       :appendix => {
         appendix += 1
@@ -104,19 +124,63 @@ fn entries_of(lines: [Line], language: Language) -> List<Entry> {
         count = c
         level = 3
       }
+      :item => {
+        item += 1
+        subitem = 0
+        prefix = "{clause}{space}"
+        count = item
+        bracket = "({letter(item)})"
+      }
+      :subitem => {
+        subitem += 1
+        prefix = "{clause}{space}({letter(item)})"
+        count = subitem
+        bracket = "({numeral(subitem)})"
+      }
       :prose => continue
     }
 
-    var printed = if level == 0 { "{language.heading} {count}" } else { "{prefix}{count}" }
-    if level > depth + 1 { printed.add(" [!!! SKIPPED LEVEL !!!]") }
-    depth = level
+    is_item = line.kind is :item | :subitem
+    is_appendix = line.kind is :appendix
+    last = if is_item { bracket } else { "{count}" }
+    var printed = if is_appendix {
+      "{language.heading} {count}"
+    } else if is_item {
+      last
+    } else {
+      prefix + last
+    }
+
+    is_skipped = match line.kind {
+      :item => depth == 0
+      :subitem => item == 0
+      else => level > depth + 1
+    }
+
+    if is_skipped { printed.add(" [!!! SKIPPED LEVEL !!!]") }
+    if not is_item {
+      depth = level
+      clause = if is_appendix { "0" } else { prefix + last }
+      item = 0
+      subitem = 0
+    }
+
     label = label_of(line, entries.size)
     if label is some(name) and entry_named(name, entries) is not none {
       printed.add(" [!!! DUPLICATE LABEL: h{name} !!!]")
     }
 
-    is_appendix = level == 0
-    entries.push(Entry { line: at, label, is_appendix, appendix, prefix, count, printed })
+    entries.push(Entry {
+      line: at,
+      label,
+      is_appendix,
+      appendix,
+      prefix,
+      count,
+      last,
+      is_item,
+      printed,
+    })
   }
 
   entries
@@ -135,18 +199,25 @@ fn joined(items: [Text], word: Str) -> Text {
   text
 }
 
+// In English, the items of clause 1 have the prefix "1", and its subclauses have "1.".
+fn are_siblings(a: Entry, b: Entry) -> Bool { a.prefix == b.prefix }
+
 fn numbers_of(group: [Entry], language: Language) -> Text {
   var items = List<Text>(), at = 0
   while at < group.size {
     var size = 1
     while group.get(at + size) is some(next)
-        and next.number() == "{group[at].prefix}{group[at].count + size}" {
+        and are_siblings(group[at], next)
+        and next.count == group[at].count + size {
       size += 1
     }
 
     if size < 3 { size = 1 }
-    first = group[at].number()
-    items.push(if size == 1 { first } else { "{first}–{group[at + size - 1].number()}" })
+    (start, end) = (group[at], group[at + size - 1])
+    is_short = start.is_item and at > 0 and are_siblings(group[at - 1], start)
+    first = if is_short { start.last } else { start.number() }
+    last = if end.is_item { end.last } else { end.number() }
+    items.push(if size == 1 { first } else { "{first}–{last}" })
     at += size
   }
 
@@ -262,6 +333,19 @@ test "every list of clauses from one contract matches the model" {
     :appendix,
   ]
 
+  expect_every_list_as_model(kinds, language)
+}
+
+test "so does every list of items" {
+  kinds: [Kind] = each(
+    [:clause, :item, :item, :subitem, :subitem, :subitem, :item, :item, :item, :subclause],
+    [:item, :clause, :subitem, :item, :subclause, :item, :appendix, :item, :clause, :item],
+  )
+
+  expect_every_list_as_model(kinds, each(Language.all))
+}
+
+fn expect_every_list_as_model(kinds: [Kind], language: Language) {
   headings = kinds.map(kind => Line { kind })
   for chosen in 1..1024 {
     var targets = List<Target>()

@@ -74,8 +74,12 @@ pub fn citation_text(citation: Citation, wording: Wording) -> Text {
 fn group_text(runs: [Run], names_main: Bool, wording: Wording) -> Text {
   claim result == group_words(runs, names_main, wording)
 
-  items = runs.flat_map(run => run_items(run, wording))
-  prove items == runs.flat_map(run => run_words(run, wording))
+  var items = List<Text>()
+  for at, run in runs {
+    follows_sibling = at > 0 and runs[at - 1].parent == run.parent
+    items.append(run_items(run, follows_sibling, wording))
+  }
+
   numbers = list_text(items, :last_number, wording)
   is_single = runs.size == 1 and runs[0].first == runs[0].last
   clauses = wording.fill(if is_single { :clause } else { :clauses }, [numbers])
@@ -86,12 +90,13 @@ fn group_text(runs: [Run], names_main: Bool, wording: Wording) -> Text {
   }
 }
 
-// It takes three neighbors to make a range.
-fn run_items(run: Run, wording: Wording) -> List<Text> {
+// It takes three neighbors to make a range. After a sibling, an item's last bracket is enough.
+fn run_items(run: Run, follows_sibling: Bool, wording: Wording) -> List<Text> {
   claim result == run_words(run, wording)
 
-  first = address_text(run.parent + [run.first], wording)
-  last = address_text(run.parent + [run.last], wording)
+  start = run.parent + [run.first]
+  first = if follows_sibling { own_text(start) } else { address_text(start, wording) }
+  last = own_text(run.parent + [run.last])
   match run.last - run.first {
     0 => [first]
     1 => [first, last]

@@ -1,3 +1,4 @@
+import ./outline { items_mark }
 import ./ranges { shorten }
 import ./samples { english, swedish }
 
@@ -32,6 +33,26 @@ test "a number that could be mistaken says where it is" {
   expect in_swedish([[0, 2]], is_from_appendix: true) == "punkt 2 i huvudavtalet"
   expect in_swedish([[2], [1, 3], [0, 1], [0, 2]])
     == "punkterna 1 och 2 i huvudavtalet, punkt 3 i bilaga 1 samt bilaga 2"
+}
+
+fn in_clause(clause: Int, counts: [Int]) -> Place { [0, clause, items_mark] + counts }
+
+fn items_in_swedish(items: [[Int]]) -> Text {
+  in_swedish(items.map(counts => in_clause(1, counts)))
+}
+
+test "an item that ends a range or follows a sibling shows only its last bracket" {
+  expect items_in_swedish([[1], [2]]) == "punkterna 1 (a) och (b)"
+  expect items_in_swedish([[1], [3], [4], [5], [7]]) == "punkterna 1 (a), (c)–(e) och (g)"
+  expect items_in_swedish([[2, 1], [2, 2], [2, 3], [2, 5]]) == "punkterna 1 (b)(i)–(iii) och (v)"
+}
+
+test "any other shows its whole address" {
+  expect items_in_swedish([[2, 2], [3]]) == "punkterna 1 (b)(ii) och 1 (c)"
+  expect items_in_swedish([[1, 1], [2, 2]]) == "punkterna 1 (a)(i) och 1 (b)(ii)"
+  expect items_in_swedish([[1], [2], [3], [3, 1]]) == "punkterna 1 (a)–(c) och 1 (c)(i)"
+  expect in_swedish([[0, 1], in_clause(1, [1]), in_clause(2, [2])])
+    == "punkterna 1, 1 (a) och 2 (b)"
 }
 
 test "a reference can start a sentence" {
