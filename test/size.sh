@@ -31,3 +31,14 @@ code=0
 "$PROGRAM" -w "$table" in > out 2> err || code=$?
 [ "$code" = 1 ]
 [ "$(wc -l < err)" -eq 100001 ]
+
+# The first line cites 300,000 items, and as many subitems of the last one.
+awk 'BEGIN {
+  printf "[[k1"; for (n = 2; n <= 600000; n++) printf ", k%d", n; print "]]\n# Rubrik"
+  for (n = 1; n <= 600000; n++) printf "#%s {#k%d}\n", n <= 300000 ? "item" : "subitem", n
+}' > in
+"$PROGRAM" -w "$table" in > out
+numeral=$(awk 'BEGIN { for (n = 0; n < 300; n++) printf "m" }')
+[ "$(head -n 1 out)" = "punkterna 1 (a)–(qatl) och 1 (qatl)(i)–($numeral)" ]
+[ "$(tail -n 1 out)" = "($numeral)" ]
+[ "$(wc -l < out)" -eq 600002 ]
