@@ -312,3 +312,91 @@ test "citing labels again in a list changes nothing" (names: Names, picks: List<
   expect printed(["[[{once}{again}]]\n"] + headings, swedish())
     == printed(["[[{once}]]\n"] + headings, swedish())
 }
+
+const letters = "a b c d e f g h i j k l m n o p q r s t u v w x"
+const numerals = "i ii iii iv v"
+
+// The addresses of a contract in which the items (i) and (v) look like subitems.
+fn addresses() -> List<Text> {
+  var all = List<Text>()
+  for clause in ["1", "1.1"] {
+    all.push(clause)
+    for letter in letters.words() {
+      all.push("{clause}({letter})")
+      if letter is not "h" | "i" | "u" { continue }
+      for numeral in numerals.words() { all.push("{clause}({letter})({numeral})") }
+    }
+  }
+
+  all
+}
+
+fn label_for(address: Str) -> Text { address.replace("(", ":").replace(")", "") }
+
+fn line_for(address: Str) -> Text {
+  start = match address.count("(") {
+    0 => "#".repeat(address.count(".") + 1)
+    1 => "#item"
+    else => "#subitem"
+  }
+
+  "{start} \{#{label_for(address)}}\n"
+}
+
+// A reader takes a bracket that stands alone to replace the last one of the address before it.
+fn in_full(written: Str, before: Str) -> Text {
+  if written.starts_with("(") { before.cut_last('(').0 + written } else { written }
+}
+
+// The addresses that a reader takes a reference to name.
+fn named_by(reference: Str, all: [Text]) -> List<Text> {
+  list = (reference.cut(' ').1 else "").replace(" och ", ",").replace(" and ", ",").replace(" ", "")
+  var named = List<Text>()
+  for written in list.split(',') {
+    (start, end) = written.cut_text("–")
+    first = in_full(start, named.last() else "")
+    last = in_full(end else first, first)
+    (some(from), some(to)) = (all.find(first), all.find(last)) else return []
+    named.extend(all[from..to + 1].filter(address => address.count("(") == first.count("(")))
+  }
+
+  named
+}
+
+fn expect_items_read_rightly(cited: [Text], wording: Wording) {
+  all = addresses()
+  reference = "[[{cited.map(address => label_for(address)).join(", ")}]]\n"
+  output = printed([reference] + all.map(address => line_for(address)), wording)
+  expect not output.has_mistake
+  expect named_by(output.text.cut('\n').0, all) == all.filter(address => cited.has(address))
+}
+
+test "a reader can tell just which items a reference names" (first: Size, steps: List<u8>) {
+  // Short steps make ranges, and lists that cross from one level to another.
+  all = addresses()
+  var at = first % all.size, cited: List<Text> = [all[at]]
+  for step in steps {
+    at = (at + Int(step % 4)) % all.size
+    cited.push(all[at])
+  }
+
+  expect_items_read_rightly(cited, each(swedish(), english()))
+}
+
+test "so they can in every list of items that look like subitems" {
+  wording = each(swedish(), english())
+  choices = each(
+    "1(g) 1(h) 1(h)(i) 1(h)(ii) 1(h)(iii) 1(i) 1(i)(i) 1(j) 1.1(i)",
+    "1 1(t) 1(u) 1(u)(iii) 1(u)(iv) 1(u)(v) 1(v) 1(w) 1.1",
+  )
+    .words()
+    .map(word => "{word}")
+  for chosen in 1..1 << choices.size {
+    var cited = List<Text>()
+    for at, choice in choices {
+      if ((chosen >> at) & 1) == 1 { cited.push(choice) }
+    }
+
+    expect_items_read_rightly(cited, wording)
+  }
+}
