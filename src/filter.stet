@@ -2,9 +2,10 @@
 
 part filter_spec, proofs/filter
 
+import ./brackets { are_counts, bracket_words, brackets_differ }
 import ./markup { Piece, Reference }
 import ./mistakes { Mistake }
-import ./outline { Level, Outline, Place, place_of }
+import ./outline { Level, Outline, Place, counts_of, heading_of, place_of }
 import ./phrasing { Citation }
 import ./ranges
 import ./wording { Wording }

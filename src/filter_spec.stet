@@ -11,6 +11,7 @@ spec fn latest_place(pieces: [Piece]) -> [Int] {
 // Items make no difference to a heading's number.
 spec fn latest_heading(pieces: [Piece]) -> [Int] {
   claim result.size >= 1 and every number in result { number >= 0 }
+  claim result.size == 1 or result[result.size - 1] > 0
 
   last = pieces.last() else return [0]
   before = latest_heading(pieces[..pieces.size - 1])
@@ -23,6 +24,8 @@ spec fn latest_heading(pieces: [Piece]) -> [Int] {
 
 // The counts of the last item or subitem, unless a heading has come since.
 spec fn latest_brackets(pieces: [Piece]) -> [Int] {
+  claim are_counts(result)
+
   last = pieces.last() else return []
   before = latest_brackets(pieces[..pieces.size - 1])
   :heading(heading) = last else return before
@@ -178,7 +181,14 @@ pub proof fn unmarked_is_sound(parts: [Output], pieces: [Piece]) {
   claim is_sound(pieces)
 }
 
-// Two headings in the same part of the contract never print the same digits.
+// An item is cited under the heading that it follows, and with its own counts.
+pub proof fn address_is_latest(pieces: [Piece]) {
+  claim heading_of(latest_place(pieces)) == latest_heading(pieces)
+  claim counts_of(latest_place(pieces)) == latest_brackets(pieces)
+}
+
+// Two appendices never print the same digits. Nor do two clauses, items or subitems in the same
+// part of the contract have the same digits and brackets in their addresses.
 pub proof fn headings_differ(pieces: [Piece], first: Int, second: Int) {
   require 0 <= first < second < pieces.size, pieces[second] is :heading(_)
 
@@ -186,8 +196,14 @@ pub proof fn headings_differ(pieces: [Piece], first: Int, second: Int) {
   spec b = latest_place(pieces[..second + 1])
   claim a < b
   claim if a.size == 1 and b.size == 1 { phrasing.digits(a) != phrasing.digits(b) }
-  claim if a.size > 1 and b.size > 1 and a[0] == b[0] { phrasing.digits(a) != phrasing.digits(b) }
+  claim if a.size > 1 and b.size > 1 and a[0] == b[0] {
+    phrasing.clause_digits(heading_of(a)) != phrasing.clause_digits(heading_of(b))
+      or bracket_words(counts_of(a)) != bracket_words(counts_of(b))
+  }
 
   places_rise(pieces[..second + 1], first + 1)
-  if a.size > 1 and b.size > 1 and a[0] == b[0] { phrasing.digits_differ(a, b) }
+  address_is_latest(pieces[..first + 1])
+  address_is_latest(pieces[..second + 1])
+  brackets_differ(counts_of(a), counts_of(b))
+  if a[0] == b[0] { clause_digits_differ(heading_of(a), heading_of(b)) }
 }

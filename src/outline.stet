@@ -31,10 +31,18 @@ pub spec fn place_of(heading: [Int], brackets: [Int]) -> [Int] {
   if brackets.size == 0 { heading } else { heading + [items_mark] + brackets }
 }
 
+pub spec fn heading_of(place: [Int]) -> [Int] { place[..place.find(items_mark) else place.size] }
+
+pub spec fn counts_of(place: [Int]) -> [Int] {
+  if place.find(items_mark) is some(at) { place[at + 1..] } else { [] }
+}
+
 pub spec fn Outline.latest(self) -> [Int] { place_of(@heading, @brackets) }
 
 // Returns the place of the heading, and the counts of any brackets that follow it.
 pub fn split_place(place: [Int]) -> ([Int], [Int]) {
+  claim result.0 == heading_of(place) and result.1 == counts_of(place)
+
   at = place.find(items_mark) else return (place, [])
   (place[..at], place[at + 1..])
 }

@@ -3,8 +3,8 @@
 part phrasing_spec, proofs/phrasing
 
 import unicode
-import ./brackets { item_text, subitem_text }
-import ./outline { Place, split_place }
+import ./brackets { bracket_words, item_text, item_words, subitem_text, subitem_words }
+import ./outline { Place, counts_of, heading_of, split_place }
 import ./proofs/text { contains_sides, join_contains }
 import ./ranges { Run, first_place, last_place }
 import ./wording { Phrase, Wording }
@@ -29,6 +29,8 @@ fn number_text(place: [Int]) -> Text {
 
 // What a heading or an item shows of its place. An item shows only its last bracket.
 fn own_text(place: [Int]) -> Text {
+  claim result == own_words(place)
+
   (_, counts) = split_place(place)
   match counts {
     [] => number_text(place)
@@ -39,6 +41,8 @@ fn own_text(place: [Int]) -> Text {
 
 // A clause's number, with all the brackets of an item or a subitem.
 fn address_text(place: [Int], wording: Wording) -> Text {
+  claim result == address_words(place, wording)
+
   (heading, counts) = split_place(place)
   item = counts.first() else return number_text(place)
   var brackets = item_text(item)
@@ -50,7 +54,7 @@ fn address_text(place: [Int], wording: Wording) -> Text {
 
 pub fn heading_text(place: Place, wording: Wording) -> Text {
   claim result == heading_words(place, wording)
-  claim result.contains(digits(place))
+  claim result.contains(own_words(place))
 
   number = own_text(place)
   proof wording.shows_value(:appendix_heading, [number], 0)
@@ -76,6 +80,8 @@ fn group_text(runs: [Run], names_main: Bool, wording: Wording) -> Text {
 
   var items = List<Text>()
   for at, run in runs {
+    invariant items == group_entries(runs[..at], wording)
+
     follows_sibling = at > 0 and runs[at - 1].parent == run.parent
     items.append(run_items(run, follows_sibling, wording))
   }
@@ -92,7 +98,7 @@ fn group_text(runs: [Run], names_main: Bool, wording: Wording) -> Text {
 
 // It takes three neighbors to make a range. After a sibling, an item's last bracket is enough.
 fn run_items(run: Run, follows_sibling: Bool, wording: Wording) -> List<Text> {
-  claim result == run_words(run, wording)
+  claim result == run_words(run, follows_sibling, wording)
 
   start = run.parent + [run.first]
   first = if follows_sibling { own_text(start) } else { address_text(start, wording) }

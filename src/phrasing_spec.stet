@@ -19,8 +19,26 @@ pub proof fn digits_differ(a: [Int], b: [Int]) {
   claim if a != b { digits(a) != digits(b) }
 }
 
+// What's printed on a heading or an item itself: 4.2, (b) or (ii).
+spec fn own_words(place: [Int]) -> [u8] {
+  counts = counts_of(place)
+  if counts.size == 0 { return digits(place) }
+  if counts.size == 1 { item_words(counts[0]) } else { subitem_words(counts[1]) }
+}
+
+// The number that an item is cited under, which is 0 if it has no clause.
+pub spec fn clause_digits(heading: [Int]) -> [u8] {
+  if heading.size == 1 { "0" } else { digits(heading) }
+}
+
+spec fn address_words(place: [Int], wording: Wording) -> [u8] {
+  if counts_of(place).size == 0 { return digits(place) }
+  wording.filled(:item, [clause_digits(heading_of(place)), bracket_words(counts_of(place))])
+}
+
 pub spec fn heading_words(place: [Int], wording: Wording) -> [u8] {
-  if place.size == 1 { wording.filled(:appendix_heading, [digits(place)]) } else { digits(place) }
+  number = own_words(place)
+  if place.size == 1 { wording.filled(:appendix_heading, [number]) } else { number }
 }
 
 // All that a reference says.
@@ -65,11 +83,26 @@ spec fn group_words(group: [Run], names_main: Bool, wording: Wording) -> List<u8
 }
 
 spec fn group_numbers(group: [Run], wording: Wording) -> List<u8> {
-  listed(group.flat_map(run => run_words(run, wording)), :last_number, wording)
+  listed(group_entries(group, wording), :last_number, wording)
 }
 
-spec fn run_words(run: Run, wording: Wording) -> List<List<u8>> {
-  ends: List<List<u8>> = [digits(first_place(run)), digits(last_place(run))]
+spec fn group_entries(group: [Run], wording: Wording) -> List<List<u8>> {
+  run = group.last() else return []
+  earlier = group[..group.size - 1]
+  follows_sibling = earlier.last() is some(before) and before.parent == run.parent
+  group_entries(earlier, wording) + run_words(run, follows_sibling, wording)
+}
+
+spec fn start_words(run: Run, follows_sibling: Bool, wording: Wording) -> [u8] {
+  if follows_sibling {
+    own_words(first_place(run))
+  } else {
+    address_words(first_place(run), wording)
+  }
+}
+
+spec fn run_words(run: Run, follows_sibling: Bool, wording: Wording) -> List<List<u8>> {
+  ends: List<List<u8>> = [start_words(run, follows_sibling, wording), own_words(last_place(run))]
   count = run.last - run.first + 1
   if count >= 3 { [wording.filled(:range, ends)] } else { ends[..count] }
 }
@@ -84,13 +117,17 @@ spec fn listed(items: [[u8]], ending: Phrase, wording: Wording) -> List<u8> {
 
 spec data Words { bytes: List<u8> }
 
-// Both ends of the run are there, and as a range if any clause lies between them.
+// Both ends of the run are there, and as a range if any clause lies between them. An item's range
+// may start with its whole address.
 spec fn shows_numbers(words: [u8], run: Run, wording: Wording) -> Bool {
-  first = digits(first_place(run))
-  last = digits(last_place(run))
+  first = own_words(first_place(run))
+  last = own_words(last_place(run))
   words.contains(first)
     and words.contains(last)
-    and if run.first + 1 < run.last { words.contains(wording.filled(:range, [first, last])) }
+    and if run.first + 1 < run.last {
+      words.contains(wording.filled(:range, [first, last]))
+        or words.contains(wording.filled(:range, [address_words(first_place(run), wording), last]))
+    }
 }
 
 // The numbers are inside the phrase that says which part of the contract the run is in.

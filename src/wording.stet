@@ -84,7 +84,9 @@ pub fn Wording.parse(text: Str, language: Str) -> Wording {
   }
 
   if not templates.has(:item) { templates[:item] = [:slot(0), :words(" "), :slot(1)] }
-  for phrase in Phrase.all {
+  for at, phrase in Phrase.all {
+    invariant every done in Phrase.all[..at] { templates.has(done) }
+
     if not templates.has(phrase) { fail invalid("{phrase.name} has no row") }
   }
 

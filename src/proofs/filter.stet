@@ -18,11 +18,39 @@ proof fn places_rise(pieces: [Piece], count: Int) {
 
   earlier = pieces[..pieces.size - 1]
   if count < earlier.size { places_rise(earlier, count) }
+  last_place_is_later(pieces)
+}
+
+proof fn last_place_is_later(pieces: [Piece]) {
+  require pieces.size > 0
+
+  spec earlier = pieces[..pieces.size - 1]
+  claim if pieces.last() is some(:heading(_)) {
+    latest_place(earlier) < latest_place(pieces)
+  } else {
+    latest_place(earlier) == latest_place(pieces)
+  }
+
   if pieces.last() is some(:heading(heading)) and heading.level is :depth(depth) {
-    next_place_is_later(latest_heading(earlier), depth)
+    next_place_is_later(latest_heading(earlier), latest_brackets(earlier), depth)
   }
 }
 
-proof fn next_place_is_later(before: [Int], level: Size) {
-  claim before < next_place(before, level)
+proof fn next_place_is_later(before: [Int], brackets: [Int], level: Size) {
+  claim place_of(before, brackets) < next_place(before, level)
+}
+
+// No clause is numbered 0, so none can be taken for the one that an item lacks.
+proof fn clause_digits_differ(a: [Int], b: [Int]) {
+  require a.size >= 1, b.size >= 1, a[0] == b[0]
+  require a.size == 1 or a[a.size - 1] > 0, b.size == 1 or b[b.size - 1] > 0
+
+  claim if a != b { phrasing.clause_digits(a) != phrasing.clause_digits(b) }
+
+  if a != b {
+    phrasing.digits_differ(
+      if a.size == 1 { a + [0] } else { a },
+      if b.size == 1 { b + [0] } else { b },
+    )
+  }
 }

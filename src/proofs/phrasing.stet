@@ -41,20 +41,63 @@ proof fn group_numbers_show_run(group: [Run], wording: Wording, run: Run) {
 
   claim shows_numbers(group_numbers(group, wording), run, wording)
 
-  numbers = group_numbers(group, wording)
-  items = group.flat_map(each => run_words(each, wording))
-  prove every item in run_words(run, wording) { items.has(item) }
-  prove every at in 0..items.size { numbers.contains(items[at]) } by {
-    list_contains(items, :last_number, wording, at)
+  entries = group_entries(group, wording)
+  entries_have_run(group, wording, run)
+  prove every at in 0..entries.size { group_numbers(group, wording).contains(entries[at]) } by {
+    list_contains(entries, :last_number, wording, at)
   }
 
+  run_shows_numbers(
+    group_numbers(group, wording),
+    run,
+    has_entries(entries, run, true, wording),
+    wording,
+  )
+}
+
+spec fn has_entries(
+  entries: [List<u8>],
+  run: Run,
+  follows_sibling: Bool,
+  wording: Wording,
+) -> Bool {
+  every entry in run_words(run, follows_sibling, wording) { entries.has(entry) }
+}
+
+proof fn entries_have_run(group: [Run], wording: Wording, run: Run) {
+  require group.has(run)
+  decreases group.size
+
+  spec entries = group_entries(group, wording)
+  claim has_entries(entries, run, true, wording) or has_entries(entries, run, false, wording)
+
+  earlier = group[..group.size - 1]
+  if earlier.has(run) { entries_have_run(earlier, wording, run) }
+}
+
+proof fn run_shows_numbers(words: [u8], run: Run, follows_sibling: Bool, wording: Wording) {
+  require every entry in run_words(run, follows_sibling, wording) { words.contains(entry) }
+
+  claim shows_numbers(words, run, wording)
+
+  address_shows_own(first_place(run), wording)
+  contains_sides(own_words(first_place(run)), [])
+  prove words.contains(run_words(run, follows_sibling, wording)[0])
   if run.first + 1 < run.last {
-    ends: List<List<u8>> = [digits(first_place(run)), digits(last_place(run))]
-    range = wording.filled(:range, ends)
+    ends: List<List<u8>> = [start_words(run, follows_sibling, wording), own_words(last_place(run))]
     wording.shows_value(:range, ends, 0)
     wording.shows_value(:range, ends, 1)
-    contains_sides(range, [])
-    numbers_show_through(numbers, range, run, wording)
+  }
+}
+
+proof fn address_shows_own(place: [Int], wording: Wording) {
+  claim address_words(place, wording).contains(own_words(place))
+
+  counts = counts_of(place)
+  contains_sides(own_words(place), [])
+  if counts.size > 0 {
+    wording.shows_value(:item, [clause_digits(heading_of(place)), bracket_words(counts)], 1)
+    contains_sides(item_words(counts[0]), own_words(place))
   }
 }
 
