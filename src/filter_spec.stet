@@ -202,6 +202,8 @@ pub proof fn headings_differ(pieces: [Piece], first: Int, second: Int) {
   }
 
   places_rise(pieces[..second + 1], first + 1)
+
+  // Each place is a heading and some counts, so two places differ in one or the other.
   address_is_latest(pieces[..first + 1])
   address_is_latest(pieces[..second + 1])
   brackets_differ(counts_of(a), counts_of(b))

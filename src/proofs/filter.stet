@@ -30,14 +30,6 @@ proof fn last_place_is_later(pieces: [Piece]) {
   } else {
     latest_place(earlier) == latest_place(pieces)
   }
-
-  if pieces.last() is some(:heading(heading)) and heading.level is :depth(depth) {
-    next_place_is_later(latest_heading(earlier), latest_brackets(earlier), depth)
-  }
-}
-
-proof fn next_place_is_later(before: [Int], brackets: [Int], level: Size) {
-  claim place_of(before, brackets) < next_place(before, level)
 }
 
 // No clause is numbered 0, so none can be taken for the one that an item lacks.

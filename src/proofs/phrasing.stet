@@ -14,7 +14,7 @@ proof fn run_is_in_group(runs: [Run], run: Run) {
 
   groups = runs.chunks_by(scope_of)
   rest = runs[groups[0].size..]
-  if rest.has(run) { run_is_in_group(rest, run) } else { prove is_in_group(run, groups[0]) }
+  if rest.has(run) { run_is_in_group(rest, run) }
 }
 
 proof fn list_contains(items: [[u8]], ending: Phrase, wording: Wording, at: Int) {
@@ -81,8 +81,6 @@ proof fn run_shows_numbers(words: [u8], run: Run, follows_sibling: Bool, wording
   claim shows_numbers(words, run, wording)
 
   address_shows_own(first_place(run), wording)
-  contains_sides(own_words(first_place(run)), [])
-  prove words.contains(run_words(run, follows_sibling, wording)[0])
   if run.first + 1 < run.last {
     ends: List<List<u8>> = [start_words(run, follows_sibling, wording), own_words(last_place(run))]
     wording.shows_value(:range, ends, 0)
@@ -97,7 +95,6 @@ proof fn address_shows_own(place: [Int], wording: Wording) {
   contains_sides(own_words(place), [])
   if counts.size > 0 {
     wording.shows_value(:item, [clause_digits(heading_of(place)), bracket_words(counts)], 1)
-    contains_sides(item_words(counts[0]), own_words(place))
   }
 }
 
@@ -129,6 +126,8 @@ proof fn group_shows_run(words: [u8], group: [Run], names_main: Bool, wording: W
 
   // These are the words that the phrase for the run's part of the contract wraps.
   inner = Words { bytes: if run.parent.is_empty() { numbers } else { named } }
+
+  // They're the numbers that the claim says exist.
   prove if names_main {
     shows_numbers(inner.bytes, run, wording) and says_where(words, inner.bytes, run, wording)
   }
