@@ -1,6 +1,6 @@
 # clauses
 
-A filter that numbers an assembled contract's clauses and rewrites its cross-references in Swedish or English. Text comes out as it's read, a line at a time. At a reference to a later clause, output stops until that clause arrives.
+A filter that numbers an assembled contract's clauses, letters their items, and rewrites its cross-references in Swedish or English. Text comes out as it's read, a line at a time. At a reference to a later clause, output stops until that clause arrives.
 
     stet build -o tmp/clauses
     tmp/clauses --wording wording.csv example/avtal.txt
@@ -24,7 +24,7 @@ A contract is UTF-8 text. All but this markup is copied as it is.
 | `#appendix Prislista` | Bilaga 1 Prislista, after which clauses restart at 1 |
 | `#item` at the start of a line | (a), (b) … (z), (aa), (ab) … |
 | `#subitem` | (i), (ii), (iii), (iv) … |
-| `{#pris}` anywhere on a heading's or an item's line | nothing: it's their hidden label |
+| `{#pris}` anywhere on a heading's or an item's line | nothing: it's the hidden label of that heading or item |
 | `[[pris]]` | punkt 1 |
 | `[[^pris]]` | Punkt 1, to start a sentence |
 | `[[e, a, c, b]]`, on one line | punkterna 1–3 och 5 |
@@ -58,9 +58,10 @@ The row `item` joins a clause's number to all the brackets of an address. It has
 
 ## What's proved, and what's only tested
 
-The proofs start at what the parser makes of each line: its text, heading, references and broken markup. They end at the text that's handed to standard output. They hold for every contract and every table that's accepted:
-- **Numbers.** Each heading counts on by one at its level and prints that number. No two print the same digits in the same part of the contract.
-- **References.** A reference cites exactly the first heading with each of its labels, and prints the same digits as those headings. A clause in an appendix is cited with that appendix's number. One in the main agreement says so if the reference stands in an appendix, or also cites one.
+The proofs start at what the parser makes of each line: its text, heading, references and broken markup. They end at the text that's handed to standard output. They hold for every contract and every table that's accepted, and what they say of headings and clauses goes for items and subitems too:
+- **Numbers.** Each heading counts on by one at its level and prints that number. No two headings print the same digits in the same part of the contract.
+- **Items.** Letters restart at each heading, and numerals at each item or heading. Neither changes a heading's number. No two items or subitems in the same part of the contract have the same clause number and brackets, however many there are.
+- **References.** A reference cites exactly the first heading with each of its labels, and prints the same digits or bracket as those headings. An item gets its clause's number and all its brackets, unless it ends a range or follows a sibling. A clause in an appendix is cited with that appendix's number. One in the main agreement says so if the reference stands in an appendix, or also cites one.
 - **Lists.** A list is in the contract's order, without repeats. Clauses that are next to each other in it, with one parent and consecutive numbers, become one range if there are three or more. A range prints its two ends, and includes nothing that wasn't cited.
 - **Words.** A reference prints the table's phrases with those numbers filled in, and nothing else but commas, a capital and its markers. No table can drop or repeat a placeholder.
 - **Mistakes.** Each reference to an omitted clause, repeated label, skipped level and piece of broken markup gets its marker, and nothing else does. A run that finishes exits with 1 if it printed a marker, and otherwise with 0. So it never succeeds with a label that's cited but isn't on a heading.
@@ -69,11 +70,12 @@ The proofs start at what the parser makes of each line: its text, heading, refer
 
 Only tested:
 - **Parsing a line that has markup,** so that its text survives, its label is hidden and goes to the right heading, and no reference is overlooked. Random jumbles of markup, and every jumble of three fragments, are compared with a plain model.
-- **That a joined file's heading is numbered or fails the run,** and that any `#` can be escaped. Contracts are assembled from files that end in odd ways, and the tests read the finished text.
+- **That a reader can tell which items a list names,** and never takes the item (i) for a subitem. With the supplied table, the tests read the addresses back out of the finished reference.
+- **That a joined file's heading or item is numbered or fails the run,** and that any `#` can be escaped. Contracts are assembled from files that end in odd ways, and the tests read the finished text.
 - **That a number never runs into the one beside it,** in a contract or in a table. The proofs only say that its digits are there. The tests read the numbers out of the finished text.
 - **Opening the right input, splitting it into lines, and flushing the output,** on a simulated machine and on real pipes.
-- **Reading the table,** choosing its column, and which placeholder gets which value. The output after every line is compared with a second model's, in Swedish and English. What a table's words mean isn't checked at all.
-- **That a run does finish,** unless the options or the table are wrong, or reading or writing fails. The proofs don't rule out exit code 2 or a panic. Indexes and arithmetic that aren't proved safe are checked as it runs. The tests include failing reads and writes, and 300,000 clauses.
+- **Reading the table,** choosing its column, what it takes for the row `item`, and which placeholder gets which value. The output after every line is compared with a second model's, in Swedish and English. What a table's words mean isn't checked at all.
+- **That a run does finish,** unless the options or the table are wrong, or reading or writing fails. The proofs don't rule out exit code 2 or a panic. Indexes and arithmetic that aren't proved safe are checked as it runs. The tests include failing reads and writes, 300,000 clauses, and 600,000 items and subitems.
 - **The messages** on standard error, and their line numbers.
 
 Held text is kept in memory. A 100 MB contract takes under 2 seconds and about 100 MB, or 900 MB if all of it has to be held.
