@@ -78,4 +78,4 @@ Only tested:
 - **That a run does finish,** unless the options or the table are wrong, or reading or writing fails. The proofs don't rule out exit code 2 or a panic. Indexes and arithmetic that aren't proved safe are checked as it runs. The tests include failing reads and writes, 300,000 clauses, and 600,000 items and subitems.
 - **The messages** on standard error, and their line numbers.
 
-Held text is kept in memory. A 100 MB contract takes under 2 seconds and about 100 MB, or 900 MB if all of it has to be held.
+Held text is kept in memory. A 100 MB contract takes under 2 seconds and about 100 MB, or 900 MB if all of it has to be held. One with two million items and subitems takes under 3 seconds and 250 MB, or 1.1 GB if it's held.

@@ -127,7 +127,7 @@ proof fn group_shows_run(words: [u8], group: [Run], names_main: Bool, wording: W
   // These are the words that the phrase for the run's part of the contract wraps.
   inner = Words { bytes: if run.parent.is_empty() { numbers } else { named } }
 
-  // They're the numbers that the claim says exist.
+  // They're the witness for the claim's `any`.
   prove if names_main {
     shows_numbers(inner.bytes, run, wording) and says_where(words, inner.bytes, run, wording)
   }
