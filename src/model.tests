@@ -33,18 +33,28 @@ data Entry {
 
 fn Entry.number(self) -> Text { "{@prefix}{@last}" }
 
-const alphabet = "abcdefghijklmnopqrstuvwxyz"
-const numerals: List<Text> = ["", "i", "ii", "iii", "iv", "v", "vi", "vii", "viii", "ix"]
-
-// These go further than a generated contract does.
+// The letters turn over like an odometer's wheels.
 fn letter(count: Int) -> Text {
-  letters = alphabet.char_list().map(c => "{c}")
-  (["0"] + letters + letters.flat_map(first => letters.map(second => first + second)))[count]
+  var wheels = List<u8>()
+  for _ in 0..count {
+    at = wheels.find_last_where(wheel => wheel != 'z')
+    if at is some(turning) { wheels[turning] += 1 } else { wheels.push('a') }
+    for later in (at else -1) + 1..wheels.size { wheels[later] = 'a' }
+  }
+
+  if count == 0 { "0" } else { wheels.utf8_lossy() }
 }
 
 fn numeral(count: Int) -> Text {
-  tens: [Str] = ["", "x", "xx", "xxx", "xl", "l", "lx", "lxx", "lxxx", "xc"]
-  "{tens[count / 10]}{numerals[count % 10]}"
+  values = [1000, 900, 500, 400, 100, 90, 50, 40, 10, 9, 5, 4, 1]
+  signs = "m cm d cd c xc l xl x ix v iv i".words().list()
+  var text = "", left = count
+  for at, value in values {
+    text.add(signs[at].repeat(left / value))
+    left %= value
+  }
+
+  text
 }
 
 fn label_of(line: Line, earlier_headings: Int) -> Int? {
@@ -343,6 +353,11 @@ test "so does every list of items" {
   )
 
   expect_every_list_as_model(kinds, each(Language.all))
+}
+
+test "so does a clause with over a hundred items or subitems" {
+  kind = each(Kind.item, Kind.subitem)
+  expect_same_as_model(List.filled(110, Line { kind }), :sv)
 }
 
 fn expect_every_list_as_model(kinds: [Kind], language: Language) {
