@@ -5,6 +5,7 @@ part filter_spec, proofs/filter
 import ./brackets { are_counts, bracket_words, brackets_differ }
 import ./markup { Piece, Reference }
 import ./mistakes { Mistake }
+import ./nearby
 import ./outline { Level, Outline, Place, counts_of, heading_of, place_of }
 import ./phrasing { Citation }
 import ./ranges
@@ -13,10 +14,17 @@ import ./wording { Wording }
 pub type Content = text(Text) | number(Place) | citation(Citation)
 pub data Output { line: Size, content: Content, mistakes: List<Mistake> = [] }
 
-data Pending { line: Size, reference: Reference, is_from_appendix: Bool }
+data Pending {
+  line: Size,
+  reference: Reference,
+  is_from_appendix: Bool,
+  here: Place?,  // where it stands, if it may be shortened
+}
+
 type Held = ready(Output) | pending(Pending)
 
 pub type Filter {
+  pub readonly is_short: Bool,
   outline: Outline = Outline.new(),
   held: Deque<Held> = Deque(),
   line: Size = 0,
@@ -51,7 +59,7 @@ pub type Filter {
     every label, place in old @outline.places { @outline.places.get(label) == place }
   }
 
-pub fn Filter.new() -> Filter { Filter {} }
+pub fn Filter.new(is_short: Bool = false) -> Filter { Filter { is_short } }
 
 // The line includes its line ending, if it has one.
 pub fn Filter.add_line(edit self, bytes: [u8]) {
@@ -84,8 +92,12 @@ fn Filter.add_piece(edit self, take piece: Piece) {
     :text(text) => :ready(Output { line, content: :text(text) })
     :mistake(mistake) => :ready(Output { line, content: :text(""), mistakes: [mistake] })
     :heading(heading) => :ready(number_heading(edit @outline, heading, line))
-    :reference(reference) =>
-      :pending(Pending { line, reference, is_from_appendix: @outline.heading[0] != 0 })
+    :reference(reference) => :pending(Pending {
+      line,
+      reference,
+      is_from_appendix: @outline.heading[0] != 0,
+      here: if @is_short { @outline.place() } else { none },
+    })
   }
 
   prove is_outline_of(@outline, @pieces)
@@ -198,8 +210,10 @@ fn resolve(pending: Pending, places: Map<Text, Place>) -> Output {
     }
   }
 
+  runs = ranges.shorten(cited)
   citation = Citation {
-    runs: ranges.shorten(cited),
+    left_out: if pending.here is some(here) { nearby.shared(runs, here) } else { :nothing },
+    runs,
     is_from_appendix: pending.is_from_appendix,
     is_capitalized: pending.reference.is_capitalized,
   }

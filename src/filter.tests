@@ -1,8 +1,8 @@
 import ./samples { swedish }
 
 // Returns what comes out after each line, and then what comes out at the end.
-fn flow(lines: [Str]) -> List<Text> {
-  var filter = Filter.new(), steps = List<Text>()
+fn flow(lines: [Str], is_short: Bool = false) -> List<Text> {
+  var filter = Filter.new(is_short), steps = List<Text>()
   for line in lines {
     filter.add_line(line)
     steps.push(released(edit filter))
@@ -108,4 +108,15 @@ test "an item doesn't stand in for the clause that a heading lacks" {
 test "each subitem that has no item is marked once" {
   expect flow(["#subitem\n", "#subitem \{#a}\n", "[[a]]"]).join("")
     == "(i) {skipped}\n(ii) {skipped}\npunkt 0 (0)(ii)"
+}
+
+test "a short reference is worded for where it stood, and waits only for its targets" {
+  lines: [Str] = ["# [[b]] [[c]] [[b]]\n", "#item\n", "#item \{#b}\n", "#\n", "#item \{#c} [[c]]"]
+  expect flow(lines, is_short: true)
+    == ["1 ", "", "punkt (b) ", "", "punkt 2 (a) punkt (b)\n(a)\n(b)\n2\n(a) punkt (a)", ""]
+}
+
+test "a reference doesn't stand in a clause or an item that was skipped" {
+  expect flow(["#item \{#a} [[a]]\n", "#\n", "#subitem \{#b} [[b]]"], is_short: true).join("")
+    == "(a) {skipped} punkt 0 (a)\n1\n(i) {skipped} punkt (0)(i)"
 }

@@ -11,10 +11,14 @@ data Options {
   contract: cli.FileOrDash?,  // the contract, if it isn't on standard input
   wording: cli.File,          // a CSV table of the phrases for references
   language: Text = "sv",      // the table's column to use, such as sv or en
+  short: Bool,                // cite an item of the same clause by its brackets alone, as in (b)
 }
 
 Options is cli.Cli {
-  contract as "FILE", wording as "-w --wording TABLE", language as "-l --language CODE"
+  contract as "FILE",
+  wording as "-w --wording TABLE",
+  language as "-l --language CODE",
+  short as "-s --short"
 }
 
 const exit_mistakes: u8 = 1
@@ -85,12 +89,17 @@ fn run(options: Options) -> Bool {
   var is_correct = false
 
   // Buffered output is flushed before each read, so nothing sits here while the input is slow.
-  io.with_stdout(add => { is_correct = stream(edit input, wording, add) })
+  io.with_stdout(add => { is_correct = stream(edit input, wording, options.short, add) })
   is_correct
 }
 
 // Returns whether the contract had no mistakes.
-fn stream(edit input: io.Reader, wording: Wording, add: fn([u8]) fails io.Error) -> Bool {
+fn stream(
+  edit input: io.Reader,
+  wording: Wording,
+  is_short: Bool,
+  add: fn([u8]) fails io.Error,
+) -> Bool {
   claim if succeeds { result == released_no_mistake() }
   claim if succeeds { are_parts_for(released_parts(), parsed_pieces()) }
 
@@ -120,7 +129,7 @@ fn stream(edit input: io.Reader, wording: Wording, add: fn([u8]) fails io.Error)
       or is_blocked(released_parts().size, parsed_pieces())
   }
 
-  var filter = Filter.new(), is_correct = true
+  var filter = Filter.new(is_short), is_correct = true
   loop {
     invariant is_correct == released_no_mistake()
     invariant filter.pieces == parsed_pieces() and filter.parts == released_parts()

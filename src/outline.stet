@@ -39,6 +39,13 @@ pub spec fn counts_of(place: [Int]) -> [Int] {
 
 pub spec fn Outline.latest(self) -> [Int] { place_of(@heading, @brackets) }
 
+// The place of the latest heading or item.
+pub fn Outline.place(self) -> Place {
+  claim result == @latest()
+
+  if @brackets.is_empty() { @heading } else { @heading + [items_mark] + @brackets }
+}
+
 // Returns the place of the heading, and the counts of any brackets that follow it.
 pub fn split_place(place: [Int]) -> ([Int], [Int]) {
   claim result.0 == heading_of(place) and result.1 == counts_of(place)
@@ -85,7 +92,7 @@ pub fn Outline.add_heading(edit self, level: Level, label: Text?) -> Place {
     :subitem => @brackets = counted_on(@brackets, 1)
   }
 
-  place: Place = if level is :depth(_) { @heading } else { @heading + [items_mark] + @brackets }
+  place = @place()
   if label is some(name) and not @places.has(name) { @places[name] = place }
   place
 }

@@ -4,12 +4,18 @@ part phrasing_spec, proofs/phrasing
 
 import unicode
 import ./brackets { bracket_words, item_text, item_words, subitem_text, subitem_words }
+import ./nearby { LeftOut }
 import ./outline { Place, counts_of, heading_of, split_place }
 import ./proofs/text { contains_sides, join_contains }
 import ./ranges { Run, first_place, last_place }
 import ./wording { Phrase, Wording }
 
-pub data Citation { runs: List<Run>, is_from_appendix: Bool = false, is_capitalized: Bool = false }
+pub data Citation {
+  runs: List<Run>,
+  left_out: LeftOut = :nothing,
+  is_from_appendix: Bool = false,
+  is_capitalized: Bool = false,
+}
 
 // A citation is worded in groups, one for each stretch of runs that have the same scope.
 type Scope = main_clauses | appendix_clauses(Int) | whole_appendices
@@ -39,14 +45,16 @@ fn own_text(place: [Int]) -> Text {
   }
 }
 
-// A clause's number, with all the brackets of an item or a subitem.
-fn address_text(place: [Int], wording: Wording) -> Text {
-  claim result == address_words(place, wording)
+// A clause's number, with all the brackets of an item or a subitem, less what's left out.
+fn address_text(place: [Int], left_out: LeftOut, wording: Wording) -> Text {
+  claim result == address_words(place, left_out, wording)
 
+  if left_out is :clause_and_item { return own_text(place) }
   (heading, counts) = split_place(place)
   item = counts.first() else return number_text(place)
   var brackets = item_text(item)
   if counts.get(1) is some(subitem) { brackets.add(subitem_text(subitem)) }
+  if left_out is :clause { return brackets }
 
   // An item that has no clause is cited under 0, and not under its appendix's number.
   wording.fill(:item, [if heading.size == 1 { "0" } else { number_text(heading) }, brackets])
@@ -70,25 +78,27 @@ pub fn citation_text(citation: Citation, wording: Wording) -> Text {
   names_main =
     citation.is_from_appendix or citation.runs.any(run => scope_of(run) is not :main_clauses)
 
-  groups = citation.runs.chunks_by(scope_of).map(runs => group_text(runs, names_main, wording))
+  groups = citation.runs.chunks_by(scope_of)
+    .map(runs => group_text(runs, names_main, citation.left_out, wording))
   text = list_text(groups, :last_group, wording)
   if citation.is_capitalized { capitalized(text) } else { text }
 }
 
-fn group_text(runs: [Run], names_main: Bool, wording: Wording) -> Text {
-  claim result == group_words(runs, names_main, wording)
+fn group_text(runs: [Run], names_main: Bool, left_out: LeftOut, wording: Wording) -> Text {
+  claim result == group_words(runs, names_main, left_out, wording)
 
   var items = List<Text>()
   for at, run in runs {
-    invariant items == group_entries(runs[..at], wording)
+    invariant items == group_entries(runs[..at], left_out, wording)
 
     follows_sibling = at > 0 and runs[at - 1].parent == run.parent
-    items.append(run_items(run, follows_sibling, wording))
+    items.append(run_items(run, follows_sibling, left_out, wording))
   }
 
   numbers = list_text(items, :last_number, wording)
   is_single = runs.size == 1 and runs[0].first == runs[0].last
   clauses = wording.fill(if is_single { :clause } else { :clauses }, [numbers])
+  if left_out is not :nothing { return clauses }
   match scope_of(runs[0]) {
     :main_clauses => if names_main { wording.fill(:in_main, [clauses]) } else { clauses }
     :appendix_clauses(appendix) => wording.fill(:in_appendix, [clauses, number_text([appendix])])
@@ -97,11 +107,11 @@ fn group_text(runs: [Run], names_main: Bool, wording: Wording) -> Text {
 }
 
 // It takes three neighbors to make a range. After a sibling, an item's last bracket is enough.
-fn run_items(run: Run, follows_sibling: Bool, wording: Wording) -> List<Text> {
-  claim result == run_words(run, follows_sibling, wording)
+fn run_items(run: Run, follows_sibling: Bool, left_out: LeftOut, wording: Wording) -> List<Text> {
+  claim result == run_words(run, follows_sibling, left_out, wording)
 
   start = run.parent + [run.first]
-  first = if follows_sibling { own_text(start) } else { address_text(start, wording) }
+  first = if follows_sibling { own_text(start) } else { address_text(start, left_out, wording) }
   last = own_text(run.parent + [run.last])
   match run.last - run.first {
     0 => [first]

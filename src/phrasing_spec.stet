@@ -31,9 +31,14 @@ pub spec fn clause_digits(heading: [Int]) -> [u8] {
   if heading.size == 1 { "0" } else { digits(heading) }
 }
 
-spec fn address_words(place: [Int], wording: Wording) -> [u8] {
+spec fn address_words(place: [Int], left_out: LeftOut, wording: Wording) -> [u8] {
   if counts_of(place).size == 0 { return digits(place) }
-  wording.filled(:item, [clause_digits(heading_of(place)), bracket_words(counts_of(place))])
+  brackets = bracket_words(counts_of(place))
+  match left_out {
+    :nothing => wording.filled(:item, [clause_digits(heading_of(place)), brackets])
+    :clause => brackets
+    :clause_and_item => own_words(place)
+  }
 }
 
 pub spec fn heading_words(place: [Int], wording: Wording) -> [u8] {
@@ -60,7 +65,8 @@ pub proof fn capital_keeps_digits(words: [u8]) {
 spec fn citation_words(citation: Citation, wording: Wording) -> [u8] {
   groups = citation.runs.chunks_by(scope_of)
   names_main = could_be_mistaken(citation)
-  listed(groups.map(group => group_words(group, names_main, wording)), :last_group, wording)
+  items = groups.map(group => group_words(group, names_main, citation.left_out, wording))
+  listed(items, :last_group, wording)
 }
 
 // Whether a bare number could be taken for an appendix's clause.
@@ -68,13 +74,19 @@ spec fn could_be_mistaken(citation: Citation) -> Bool {
   citation.is_from_appendix or any run in citation.runs { run.parent.first() != 0 }
 }
 
-spec fn group_words(group: [Run], names_main: Bool, wording: Wording) -> List<u8> {
+spec fn group_words(
+  group: [Run],
+  names_main: Bool,
+  left_out: LeftOut,
+  wording: Wording,
+) -> List<u8> {
   run = group.first() else return []
-  numbers = group_numbers(group, wording)
+  numbers = group_numbers(group, left_out, wording)
   is_plural = group.size > 1 or run.first < run.last
+  clauses = wording.filled(if is_plural { :clauses } else { :clause }, [numbers])
+  if left_out is not :nothing { return clauses }
   appendix = run.parent.first()
     else return wording.filled(if is_plural { :appendices } else { :appendix }, [numbers])
-  clauses = wording.filled(if is_plural { :clauses } else { :clause }, [numbers])
   if appendix != 0 {
     return wording.filled(:in_appendix, [clauses, digits([appendix])])
   }
@@ -82,27 +94,35 @@ spec fn group_words(group: [Run], names_main: Bool, wording: Wording) -> List<u8
   if names_main { wording.filled(:in_main, [clauses]) } else { clauses }
 }
 
-spec fn group_numbers(group: [Run], wording: Wording) -> List<u8> {
-  listed(group_entries(group, wording), :last_number, wording)
+spec fn group_numbers(group: [Run], left_out: LeftOut, wording: Wording) -> List<u8> {
+  listed(group_entries(group, left_out, wording), :last_number, wording)
 }
 
-spec fn group_entries(group: [Run], wording: Wording) -> List<List<u8>> {
+spec fn group_entries(group: [Run], left_out: LeftOut, wording: Wording) -> List<List<u8>> {
   run = group.last() else return []
   earlier = group[..group.size - 1]
   follows_sibling = earlier.last() is some(before) and before.parent == run.parent
-  group_entries(earlier, wording) + run_words(run, follows_sibling, wording)
+  group_entries(earlier, left_out, wording) + run_words(run, follows_sibling, left_out, wording)
 }
 
-spec fn start_words(run: Run, follows_sibling: Bool, wording: Wording) -> [u8] {
+spec fn start_words(run: Run, follows_sibling: Bool, left_out: LeftOut, wording: Wording) -> [u8] {
   if follows_sibling {
     own_words(first_place(run))
   } else {
-    address_words(first_place(run), wording)
+    address_words(first_place(run), left_out, wording)
   }
 }
 
-spec fn run_words(run: Run, follows_sibling: Bool, wording: Wording) -> List<List<u8>> {
-  ends: List<List<u8>> = [start_words(run, follows_sibling, wording), own_words(last_place(run))]
+spec fn run_words(
+  run: Run,
+  follows_sibling: Bool,
+  left_out: LeftOut,
+  wording: Wording,
+) -> List<List<u8>> {
+  ends: List<List<u8>> = [
+    start_words(run, follows_sibling, left_out, wording),
+    own_words(last_place(run)),
+  ]
   count = run.last - run.first + 1
   if count >= 3 { [wording.filled(:range, ends)] } else { ends[..count] }
 }
@@ -119,14 +139,17 @@ spec data Words { bytes: List<u8> }
 
 // Both ends of the run are there, and as a range if any clause lies between them. An item's range
 // may start with its whole address.
-spec fn shows_numbers(words: [u8], run: Run, wording: Wording) -> Bool {
+spec fn shows_numbers(words: [u8], run: Run, left_out: LeftOut, wording: Wording) -> Bool {
   first = own_words(first_place(run))
   last = own_words(last_place(run))
   words.contains(first)
     and words.contains(last)
     and if run.first + 1 < run.last {
       words.contains(wording.filled(:range, [first, last]))
-        or words.contains(wording.filled(:range, [address_words(first_place(run), wording), last]))
+        or words.contains(wording.filled(:range, [
+          address_words(first_place(run), left_out, wording),
+          last,
+        ]))
     }
 }
 
@@ -145,10 +168,12 @@ pub proof fn reference_shows_run(citation: Citation, wording: Wording, run: Run)
   require citation.runs.has(run)
 
   spec words = citation_words(citation, wording)
-  claim shows_numbers(words, run, wording)
-  claim if could_be_mistaken(citation) {
+  spec left_out = citation.left_out
+  claim shows_numbers(words, run, left_out, wording)
+  claim if left_out is :nothing and could_be_mistaken(citation) {
     any numbers: Words {
-      shows_numbers(numbers.bytes, run, wording) and says_where(words, numbers.bytes, run, wording)
+      shows_numbers(numbers.bytes, run, left_out, wording)
+        and says_where(words, numbers.bytes, run, wording)
     }
   }
 
@@ -156,8 +181,8 @@ pub proof fn reference_shows_run(citation: Citation, wording: Wording, run: Run)
   groups = citation.runs.chunks_by(scope_of)
   run_is_in_group(citation.runs, run)
   if groups.find_where(group => is_in_group(run, group)) is some(at) {
-    items = groups.map(group => group_words(group, names_main, wording))
+    items = groups.map(group => group_words(group, names_main, left_out, wording))
     list_contains(items, :last_group, wording, at)
-    group_shows_run(words, groups[at], names_main, wording, run)
+    group_shows_run(words, groups[at], names_main, left_out, wording, run)
   }
 }

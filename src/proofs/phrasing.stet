@@ -30,27 +30,36 @@ proof fn list_contains(items: [[u8]], ending: Phrase, wording: Wording, at: Int)
   if at < items.size - 1 { join_contains(items[..items.size - 1], ", ", at) }
 }
 
-proof fn numbers_show_through(outer: [u8], inner: [u8], run: Run, wording: Wording) {
-  require outer.contains(inner), shows_numbers(inner, run, wording)
+proof fn numbers_show_through(
+  outer: [u8],
+  inner: [u8],
+  run: Run,
+  left_out: LeftOut,
+  wording: Wording,
+) {
+  require outer.contains(inner), shows_numbers(inner, run, left_out, wording)
 
-  claim shows_numbers(outer, run, wording)
+  claim shows_numbers(outer, run, left_out, wording)
 }
 
-proof fn group_numbers_show_run(group: [Run], wording: Wording, run: Run) {
+proof fn group_numbers_show_run(group: [Run], left_out: LeftOut, wording: Wording, run: Run) {
   require group.has(run)
 
-  claim shows_numbers(group_numbers(group, wording), run, wording)
+  claim shows_numbers(group_numbers(group, left_out, wording), run, left_out, wording)
 
-  entries = group_entries(group, wording)
-  entries_have_run(group, wording, run)
-  prove every at in 0..entries.size { group_numbers(group, wording).contains(entries[at]) } by {
+  entries = group_entries(group, left_out, wording)
+  entries_have_run(group, left_out, wording, run)
+  prove every at in 0..entries.size {
+    group_numbers(group, left_out, wording).contains(entries[at])
+  } by {
     list_contains(entries, :last_number, wording, at)
   }
 
   run_shows_numbers(
-    group_numbers(group, wording),
+    group_numbers(group, left_out, wording),
     run,
-    has_entries(entries, run, true, wording),
+    has_entries(entries, run, true, left_out, wording),
+    left_out,
     wording,
   )
 }
@@ -59,37 +68,50 @@ spec fn has_entries(
   entries: [List<u8>],
   run: Run,
   follows_sibling: Bool,
+  left_out: LeftOut,
   wording: Wording,
 ) -> Bool {
-  every entry in run_words(run, follows_sibling, wording) { entries.has(entry) }
+  every entry in run_words(run, follows_sibling, left_out, wording) { entries.has(entry) }
 }
 
-proof fn entries_have_run(group: [Run], wording: Wording, run: Run) {
+proof fn entries_have_run(group: [Run], left_out: LeftOut, wording: Wording, run: Run) {
   require group.has(run)
   decreases group.size
 
-  spec entries = group_entries(group, wording)
-  claim has_entries(entries, run, true, wording) or has_entries(entries, run, false, wording)
+  spec entries = group_entries(group, left_out, wording)
+  claim has_entries(entries, run, true, left_out, wording)
+    or has_entries(entries, run, false, left_out, wording)
 
   earlier = group[..group.size - 1]
-  if earlier.has(run) { entries_have_run(earlier, wording, run) }
+  if earlier.has(run) { entries_have_run(earlier, left_out, wording, run) }
 }
 
-proof fn run_shows_numbers(words: [u8], run: Run, follows_sibling: Bool, wording: Wording) {
-  require every entry in run_words(run, follows_sibling, wording) { words.contains(entry) }
+proof fn run_shows_numbers(
+  words: [u8],
+  run: Run,
+  follows_sibling: Bool,
+  left_out: LeftOut,
+  wording: Wording,
+) {
+  require every entry in run_words(run, follows_sibling, left_out, wording) {
+    words.contains(entry)
+  }
 
-  claim shows_numbers(words, run, wording)
+  claim shows_numbers(words, run, left_out, wording)
 
-  address_shows_own(first_place(run), wording)
+  address_shows_own(first_place(run), left_out, wording)
   if run.first + 1 < run.last {
-    ends: List<List<u8>> = [start_words(run, follows_sibling, wording), own_words(last_place(run))]
+    ends: List<List<u8>> = [
+      start_words(run, follows_sibling, left_out, wording),
+      own_words(last_place(run)),
+    ]
     wording.shows_value(:range, ends, 0)
     wording.shows_value(:range, ends, 1)
   }
 }
 
-proof fn address_shows_own(place: [Int], wording: Wording) {
-  claim address_words(place, wording).contains(own_words(place))
+proof fn address_shows_own(place: [Int], left_out: LeftOut, wording: Wording) {
+  claim address_words(place, left_out, wording).contains(own_words(place))
 
   counts = counts_of(place)
   contains_sides(own_words(place), [])
@@ -98,20 +120,28 @@ proof fn address_shows_own(place: [Int], wording: Wording) {
   }
 }
 
-proof fn group_shows_run(words: [u8], group: [Run], names_main: Bool, wording: Wording, run: Run) {
-  require is_in_group(run, group), words.contains(group_words(group, names_main, wording))
+proof fn group_shows_run(
+  words: [u8],
+  group: [Run],
+  names_main: Bool,
+  left_out: LeftOut,
+  wording: Wording,
+  run: Run,
+) {
+  require is_in_group(run, group), words.contains(group_words(group, names_main, left_out, wording))
 
-  claim shows_numbers(words, run, wording)
-  claim if names_main {
+  claim shows_numbers(words, run, left_out, wording)
+  claim if left_out is :nothing and names_main {
     any numbers: Words {
-      shows_numbers(numbers.bytes, run, wording) and says_where(words, numbers.bytes, run, wording)
+      shows_numbers(numbers.bytes, run, left_out, wording)
+        and says_where(words, numbers.bytes, run, wording)
     }
   }
 
-  numbers = group_numbers(group, wording)
-  group_numbers_show_run(group, wording, run)
+  numbers = group_numbers(group, left_out, wording)
+  group_numbers_show_run(group, left_out, wording, run)
   is_plural = group.size > 1 or group[0].first < group[0].last
-  noun: Phrase = if run.parent.is_empty() {
+  noun: Phrase = if left_out is :nothing and run.parent.is_empty() {
     if is_plural { :appendices } else { :appendix }
   } else {
     if is_plural { :clauses } else { :clause }
@@ -119,7 +149,7 @@ proof fn group_shows_run(words: [u8], group: [Run], names_main: Bool, wording: W
 
   named = wording.filled(noun, [numbers])
   wording.shows_value(noun, [numbers], 0)
-  numbers_show_through(named, numbers, run, wording)
+  numbers_show_through(named, numbers, run, left_out, wording)
 
   wording.shows_value(:in_main, [named], 0)
   wording.shows_value(:in_appendix, [named, digits([run.parent.first() else 0])], 0)
@@ -128,7 +158,8 @@ proof fn group_shows_run(words: [u8], group: [Run], names_main: Bool, wording: W
   inner = Words { bytes: if run.parent.is_empty() { numbers } else { named } }
 
   // They're the witness for the claim's `any`.
-  prove if names_main {
-    shows_numbers(inner.bytes, run, wording) and says_where(words, inner.bytes, run, wording)
+  prove if left_out is :nothing and names_main {
+    shows_numbers(inner.bytes, run, left_out, wording)
+      and says_where(words, inner.bytes, run, wording)
   }
 }
