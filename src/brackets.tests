@@ -32,3 +32,26 @@ test "a numeral is a tally that has been shortened as far as it can be" {
     expect numeral(count) == tally
   }
 }
+
+test "an item and a subitem are alike just if they print the same bracket" {
+  // These are all of the items with up to three letters, and all of the subitems that they look
+  // like.
+  items = Map.of(List.filled_by(18_278, at => at + 1), item => (item_text(item), item))
+  var subitems = Map<Text, Int>()
+  for subitem in 1..=3000 {
+    subitems[subitem_text(subitem)] = subitem
+    if items.get(subitem_text(subitem)) is some(item) {
+      expect has_item_like(subitem, item) and not has_item_like(subitem, item - 1)
+    } else {
+      expect not has_item_like(subitem, items.size)
+    }
+  }
+
+  for bracket, item in items {
+    if subitems.get(bracket) is some(subitem) {
+      expect has_subitem_like(item, subitem) and not has_subitem_like(item, subitem - 1)
+    } else {
+      expect not has_subitem_like(item, 1_000_000)
+    }
+  }
+}
