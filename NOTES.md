@@ -2,7 +2,7 @@
 
 ## Open questions about the spec
 - **May `--short` print a bracket that could be either an item or a subitem?** Taken as no, since rule 9 outranks the ticket. Inside (h), the ticket makes "punkt (i)" of both the ninth item and (h)'s first subitem. So they read "punkt 1 (i)" and "punkt (h)(i)". Rule 5 forbids waiting to see if the other one comes, so a first subitem that's cited alone keeps its letter even in a clause that turns out to be short.
-- **Is it enough to allow for 26 items or subitems that haven't come yet?** Taken as yes. The ticket's own cases print "(c)" and "(ii)" before the filter can know that no 100th subitem or 243rd item follows. So a bare bracket can still fit two places if, after the reference, its item reaches 50 subitems or its clause 243 items.
+- **Is it enough to allow for 26 items or subitems that haven't come yet?** Taken as yes. The ticket's own cases print "(c)" and "(ii)" before the filter can know that no 100th subitem or 243rd item follows. So a bare bracket can still fit two places if the other one comes later, but only where an item has 50 subitems or a clause 243 items.
 
 ## Rules that must always hold
 1. Every reference shows the number that is printed on its target, and says which appendix that is in if it could be mistaken.

@@ -3,10 +3,11 @@
 part filter_spec, proofs/filter
 
 import ./brackets { are_counts, bracket_words, brackets_differ }
+import ./lookalikes { SubitemCounts }
 import ./markup { Piece, Reference }
 import ./mistakes { Mistake }
 import ./nearby
-import ./outline { Level, Outline, Place, counts_of, heading_of, place_of }
+import ./outline { Level, Outline, Place, counts_of, heading_of, items_mark, place_of }
 import ./phrasing { Citation }
 import ./ranges
 import ./wording { Wording }
@@ -26,6 +27,7 @@ type Held = ready(Output) | pending(Pending)
 pub type Filter {
   pub readonly is_short: Bool,
   outline: Outline = Outline.new(),
+  subitem_counts: SubitemCounts = Map(),  // only kept for short references
   held: Deque<Held> = Deque(),
   line: Size = 0,
   has_ended: Bool = false,
@@ -98,6 +100,10 @@ fn Filter.add_piece(edit self, take piece: Piece) {
       is_from_appendix: @outline.heading[0] != 0,
       here: if @is_short { @outline.place() } else { none },
     })
+  }
+
+  if @is_short and @outline.brackets is [item, subitem] {
+    @subitem_counts[@outline.heading + [items_mark, item]] = subitem
   }
 
   prove is_outline_of(@outline, @pieces)
@@ -174,7 +180,7 @@ pub fn Filter.release(edit self) -> Output? {
   @found = 0
   output = match try @held.pop_front() {
     :ready(output) => output
-    :pending(pending) => resolve(pending, @outline.places)
+    :pending(pending) => resolve(pending, @outline.places, @subitem_counts)
   }
 
   prove is_part_for(output, @pieces, @parts.size)
@@ -194,7 +200,7 @@ spec fn resolves(output: Output, labels: [Text], places: Map<Text, Place>) -> Bo
     }
 }
 
-fn resolve(pending: Pending, places: Map<Text, Place>) -> Output {
+fn resolve(pending: Pending, places: Map<Text, Place>, counts: SubitemCounts) -> Output {
   claim resolves(result, pending.reference.labels, places)
 
   var cited = List<Place>(), mistakes = List<Mistake>()
@@ -212,7 +218,11 @@ fn resolve(pending: Pending, places: Map<Text, Place>) -> Output {
 
   runs = ranges.shorten(cited)
   citation = Citation {
-    left_out: if pending.here is some(here) { nearby.shared(runs, here) } else { :nothing },
+    left_out: if pending.here is some(here) {
+      nearby.left_out(runs, here, counts)
+    } else {
+      :nothing
+    },
     runs,
     is_from_appendix: pending.is_from_appendix,
     is_capitalized: pending.reference.is_capitalized,

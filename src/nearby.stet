@@ -1,13 +1,22 @@
 // Decides what a reference leaves out, when it cites items near the place where it stands.
 
+import ./lookalikes { SubitemCounts }
 import ./outline { Place, items_mark, split_place }
 import ./ranges { Run }
 
 // What goes from each address. Where the item's letter goes, the clause's number goes too.
 pub type LeftOut = nothing | clause | clause_and_item
 
-// What all of the runs share with `here`, the latest heading or item before the reference.
-pub fn shared(runs: [Run], here: Place) -> LeftOut {
+// As much as the runs share with `here`, the latest heading or item before the reference, so long
+// as a reader can still tell what they name.
+pub fn left_out(runs: [Run], here: Place, counts: SubitemCounts) -> LeftOut {
+  most = shared(runs, here)
+  if most is :nothing { return most }
+  if most is :clause_and_item and not lookalikes.need_letter(runs, here, counts) { return most }
+  if lookalikes.need_number(runs, here, counts) { :nothing } else { :clause }
+}
+
+fn shared(runs: [Run], here: Place) -> LeftOut {
   (heading, counts) = split_place(here)
   clause = heading + [items_mark]
   is_in_clause = heading.size > 1

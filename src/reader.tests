@@ -7,8 +7,8 @@ import ./wording { Wording }
 
 data Printed { text: Text = "", has_mistake: Bool = false }
 
-fn printed(lines: [Text], wording: Wording) -> Printed {
-  var filter = Filter.new(), all = Printed {}
+fn printed(lines: [Text], wording: Wording, is_short: Bool = false) -> Printed {
+  var filter = Filter.new(is_short), all = Printed {}
   for line in lines { filter.add_line(line) }
   filter.end()
   while filter.release() is some(output) {
@@ -348,6 +348,13 @@ fn in_full(written: Str, before: Str) -> Text {
   if written.starts_with("(") { before.cut_last('(').0 + written } else { written }
 }
 
+// The addresses from first to last, or an empty list if there's no such range.
+fn spanned(first: Str, last: Str, all: [Text]) -> List<Text> {
+  (some(from), some(to)) = (all.find(first), all.find(last)) else return []
+  if from > to { return [] }
+  all[from..to + 1].filter(address => address.count("(") == first.count("("))
+}
+
 // The addresses that a reader takes a reference to name.
 fn named_by(reference: Str, all: [Text]) -> List<Text> {
   list = (reference.cut(' ').1 else "").replace(" och ", ",").replace(" and ", ",").replace(" ", "")
@@ -355,9 +362,9 @@ fn named_by(reference: Str, all: [Text]) -> List<Text> {
   for written in list.split(',') {
     (start, end) = written.cut_text("–")
     first = in_full(start, named.last() else "")
-    last = in_full(end else first, first)
-    (some(from), some(to)) = (all.find(first), all.find(last)) else return []
-    named.extend(all[from..to + 1].filter(address => address.count("(") == first.count("(")))
+    more = spanned(first, in_full(end else first, first), all)
+    if more.is_empty() { return [] }
+    named.append(more)
   }
 
   named
@@ -399,4 +406,100 @@ test "so they can in every list of items that look like subitems" {
 
     expect_items_read_rightly(cited, wording)
   }
+}
+
+// Each way to read the rest of a short list, after the addresses in `named`. A lone bracket may be
+// an item, or a sibling of the address before it.
+fn short_readings(list: [Str], named: [Text], all: [Text]) -> List<List<Text>> {
+  written = list.first() else return [named]
+  (start, end) = written.cut_text("–")
+  var firsts: List<Text> = ["1{start}"]
+  if start.count("(") == 1 and named.last() is some(before) {
+    firsts.push_unique(in_full(start, before))
+  }
+
+  firsts.flat_map(first => {
+    more = spanned(first, in_full(end else first, first), all)
+    if more.is_empty() { [] } else { short_readings(list[1..], named + more, all) }
+  })
+}
+
+// All that a reader could take a reference in clause 1 to name, if it stands after `here`.
+fn readings(reference: Str, here: Str, all: [Text]) -> List<List<Text>> {
+  text = (reference.cut(' ').1 else "").replace(" och ", ",").replace(" ", "")
+  if not text.starts_with("(") { return [named_by(reference, all)] }
+  list = text.split(',').list()
+  var found = short_readings(list, [], all)
+
+  // It may name only subitems of the item that it stands in.
+  if here.has('(') {
+    item = "{here.cut(')').0})"
+    spans = list.map(written => {
+      (start, end) = written.cut_text("–")
+      spanned(item + start, item + (end else start), all)
+    })
+
+    if spans.all(span => not span.is_empty()) { found.push(spans.flat_map(span => span)) }
+  }
+
+  found
+}
+
+// One clause, with the items (a) to (x), and as many subitems in each as the counts say in turn.
+fn clause_with(subitem_counts: [Int]) -> List<Text> {
+  signs = "{numerals} vi vii viii ix x xi".words().map(word => "{word}")
+  var all: List<Text> = ["1"]
+  for at, letter in letters.words().list() {
+    all.push("1({letter})")
+    for sign in signs[..subitem_counts[at % subitem_counts.size]] {
+      all.push("1({letter})({sign})")
+    }
+  }
+
+  all
+}
+
+fn expect_one_reading(lists: [List<Text>], here: Int, all: [Text]) {
+  lines = all.map(address => line_for(address))
+  references = lists.map(cited => "[[{cited.map(address => label_for(address)).join(", ")}]]\n")
+  output = printed(lines[..here + 1] + references + lines[here + 1..], swedish(), is_short: true)
+  expect not output.has_mistake
+  written = output.text.lines()[here + 1..]
+  for at, cited in lists {
+    expect (all[here], written[at], readings(written[at], all[here], all))
+      == (all[here], written[at], [all.filter(address => cited.has(address))])
+  }
+}
+
+type SubitemCount = Int where 0 <= it <= 11
+type SubitemCounts = List<SubitemCount> where it.size > 0
+
+test "a short reference can be read in just one way" (
+  counts: SubitemCounts,
+  here: Size,
+  steps: List<u8>,
+) {
+  all = clause_with(counts.map(count => count))
+  var lists = List<List<Text>>()
+  for first in 0..all.size {
+    var at = first, cited: List<Text> = [all[at]]
+    for step in steps.first_items(first % 4) {
+      at = (at + Int(step % 8)) % all.size
+      cited.push(all[at])
+    }
+
+    lists.push(cited)
+  }
+
+  expect_one_reading(lists, here % all.size, all)
+}
+
+test "so it can in every list of brackets that look alike, wherever it stands" {
+  all = clause_with([0, 0, 0, 0, 0, 0, 4, 10, 1, 0, 0, 0])
+  here = each("1", "1(a)", "1(g)", "1(h)", "1(h)(ii)", "1(i)", "1(i)(i)", "1(j)", "1(t)", "1(x)")
+  choices = "1(g)(i) 1(h)(i) 1(h)(iv) 1(h)(v) 1(h)(x) 1(i) 1(v) 1(w) 1(x)".words().list()
+  var lists: List<List<Text>> = [[]]
+  for choice in choices { lists += lists.map(cited => cited + ["{choice}"]) }
+  lists += [spanned("1(h)(i)", "1(h)(v)", all), spanned("1(i)", "1(v)", all)]
+  expect_one_reading(lists[1..], all.find(here) else panic("it's in the clause"), all)
 }
