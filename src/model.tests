@@ -1,5 +1,5 @@
 // Compares the filter with a plain model, which reads the whole contract before it prints anything.
-// The model is written from README.md, and calls none of the program's code.
+// The model is written from README.md and NOTES.md, and calls none of the program's code.
 
 import ./filter { Filter }
 import ./samples { english, swedish }
@@ -24,6 +24,8 @@ data Entry {
   label: Int?,
   is_appendix: Bool,
   appendix: Int,
+  clause: Text,  // the number of the latest clause, or 0
+  item: Text,    // the bracket of the latest item, or (0)
   prefix: Text,
   count: Int,
   last: Text,  // the end of its number, or its last bracket
@@ -185,6 +187,8 @@ fn entries_of(lines: [Line], language: Language) -> List<Entry> {
       label,
       is_appendix,
       appendix,
+      clause,
+      item: "({letter(item)})",
       prefix,
       count,
       last,
@@ -250,10 +254,81 @@ fn group_text(group: [Entry], is_bare: Bool, language: Language) -> Text {
   }
 }
 
-fn reference_text(cite: Cite, entries: [Entry], is_in_appendix: Bool, language: Language) -> Text {
+fn Entry.is_subitem(self) -> Bool { @prefix.ends_with(")") }
+
+fn Entry.is_under_clause_of(self, other: Entry) -> Bool {
+  @is_item and @clause != "0" and @clause == other.clause and @appendix == other.appendix
+}
+
+// The brackets of a clause that a reader has to reckon with. `known` has its items and subitems.
+fn item_brackets(known: [Entry]) -> List<Text> {
+  known.filter(entry => not entry.is_subitem()).map(entry => entry.last)
+    + List.filled_by(26, at => "({letter(at + 1)})")
+}
+
+fn subitem_brackets(item: Str, known: [Entry]) -> List<Text> {
+  come = known.filter(entry => entry.is_subitem() and entry.item == item).map(entry => entry.last)
+  is_open = known[known.size - 1].item == item
+  come + List.filled_by(if is_open { 26 } else { 0 }, at => "({numeral(at + 1)})")
+}
+
+fn could_be_misread(short: [Entry], here: Entry, known: [Entry]) -> Bool {
+  var before: Entry? = none, fits_all = here.item != "(0)"
+  list = numbers_of(short, :sv).replace(" och", ",").split_text(", ").map(words => "{words}")
+  var left = copy short
+  for words in list {
+    // The entry that these words end with, and the one that follows in the list.
+    size = (left.find_where(entry => words.ends_with(entry.last)) else panic("it was cited")) + 1
+    (entry, next) = (left[size - 1], left.get(size))
+    fits_item = fits_both(words, before?.item else "", known)
+    is_settled = entry.is_subitem() and next is some(later) and are_siblings(entry, later)
+    if before is some(earlier) and earlier.is_subitem() and fits_item and not is_settled {
+      return true
+    }
+
+    fits_all = fits_all and fits_both(words, here.item, known)
+    before = entry
+    left.remove_range(0, size)
+  }
+
+  fits_all
+}
+
+fn fits_both(words: Str, item: Str, known: [Entry]) -> Bool {
+  words.split_text("–").all(bracket => {
+    item_brackets(known).has(bracket) and subitem_brackets(item, known).has(bracket)
+  })
+}
+
+// The entries with what --short leaves of their addresses, or none if they're cited as usual.
+fn shortened(cited: [Entry], line: Int, entries: [Entry]) -> List<Entry>? {
+  here = try entries.last_where(entry => entry.line <= line)
+  if not cited.all(entry => entry.is_under_clause_of(here)) { return none }
+  end = max(line, try cited.last()?.line)
+  known = entries.filter(entry => entry.is_under_clause_of(here) and entry.line <= end)
+
+  bare = cited.map(entry => Entry { ..entry, prefix: "" })
+  is_in_item = cited.all(entry => entry.is_subitem() and entry.item == here.item)
+  if is_in_item and here.item != "(0)" and not could_be_misread(bare, here, known) { return bare }
+
+  lettered =
+    cited.map(entry => Entry { ..entry, prefix: if entry.is_subitem() { entry.item } else { "" } })
+
+  if could_be_misread(lettered, here, known) { none } else { lettered }
+}
+
+// `short_on` is the reference's line, if it may be shortened.
+fn reference_text(
+  cite: Cite,
+  entries: [Entry],
+  is_in_appendix: Bool,
+  short_on: Int?,
+  language: Language,
+) -> Text {
   cited = entries.filter(entry => cite.targets.any(target => entry_named(target, entries) == entry))
-  is_bare = not is_in_appendix and cited.all(entry => entry.appendix == 0)
-  groups = cited
+  short = if short_on is some(line) { shortened(cited, line, entries) } else { none }
+  is_bare = short is not none or (not is_in_appendix and cited.all(entry => entry.appendix == 0))
+  groups = (short else cited)
     .chunks_by(entry => if entry.is_appendix { -1 } else { entry.appendix })
     .map(group => group_text(group, is_bare, language))
 
@@ -273,7 +348,7 @@ fn reference_text(cite: Cite, entries: [Entry], is_in_appendix: Bool, language: 
 }
 
 // All that should be out once `read_count` lines have been read. One more means the end of input.
-fn expected_output(lines: [Line], read_count: Int, language: Language) -> Text {
+fn expected_output(lines: [Line], read_count: Int, is_short: Bool, language: Language) -> Text {
   entries = entries_of(lines, language)
   var text = ""
   for at, line in lines.first_items(read_count) {
@@ -286,7 +361,8 @@ fn expected_output(lines: [Line], read_count: Int, language: Language) -> Text {
         target => entry_named(target, entries) is some(entry) and entry.line < read_count
       )
       if not have_come and read_count <= lines.size { return text }
-      text.add(reference_text(cite, entries, is_in_appendix, language))
+      short_on = if is_short { some(at) } else { none }
+      text.add(reference_text(cite, entries, is_in_appendix, short_on, language))
     }
 
     text.add("\n")
@@ -296,13 +372,17 @@ fn expected_output(lines: [Line], read_count: Int, language: Language) -> Text {
 }
 
 fn expect_same_as_model(lines: [Line], language: Language) {
+  for is_short in [false, true] { expect_same_run(lines, is_short, language) }
+}
+
+fn expect_same_run(lines: [Line], is_short: Bool, language: Language) {
   wording = if language is :sv { swedish() } else { english() }
   source = source_lines(lines)
-  var filter = Filter.new(), printed = ""
+  var filter = Filter.new(is_short), printed = ""
   for at in 0..=lines.size {
     if source.get(at) is some(line) { filter.add_line(line) } else { filter.end() }
     while filter.release() is some(output) { printed.add(output.text(wording)) }
-    expect printed == expected_output(lines, at + 1, language)
+    expect printed == expected_output(lines, at + 1, is_short, language)
   }
 }
 
@@ -358,6 +438,32 @@ test "so does every list of items" {
 test "so does a clause with over a hundred items or subitems" {
   kind = each(Kind.item, Kind.subitem)
   expect_same_as_model(List.filled(110, Line { kind }), :sv)
+}
+
+// Random contracts seldom get as far as a ninth item. Here, only the places in `labeled` have
+// labels.
+test "so does every short list of brackets that look alike" {
+  kinds = [Kind.clause]
+    + List.filled(8, Kind.item)
+    + List.filled(6, Kind.subitem)
+    + List.filled(16, Kind.item)
+  labeled = [8, 9, 12, 13, 14, 15, 16, 28, 30]  // h, its i, iv, v and vi, and then i, j, v and x
+  var lines = List<Line>()
+  for at, kind in kinds {
+    label: Label = if labeled.find(at) is some(target) { :borrowed(target) } else { :unlabeled }
+    lines.push(Line { kind, label })
+  }
+
+  here = each(0, 1, 8, 10, 15, 30)
+  for chosen in 1..1 << labeled.size {
+    var targets = List<Target>()
+    for target in 0..labeled.size {
+      if ((chosen >> target) & 1) == 1 { targets.push(target) }
+    }
+
+    lines[here].cites = [Cite { targets }]
+    expect_same_run(lines, true, :sv)
+  }
 }
 
 fn expect_every_list_as_model(kinds: [Kind], language: Language) {
