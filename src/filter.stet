@@ -46,6 +46,12 @@ pub type Filter {
   claim every at in 0..@held.size { is_held_for(@held[at], @pieces[..@parts.size + at + 1]) }
   claim is_outline_of(@outline, @pieces)
 
+  // References are only shortened if that was asked for.
+  claim every method { @is_short == old @is_short }
+  claim @is_short or every at in 0..@held.size {
+    if @held[at] is :pending(pending) { pending.here is none }
+  }
+
   // No clause is called missing while it may still come.
   claim @has_ended or every at in 0..@parts.size { has_targets(@pieces[at], @pieces) }
 
@@ -158,6 +164,8 @@ pub fn Filter.release(edit self) -> Output? {
     @parts.size == @pieces.size or (not @has_ended and is_blocked(@parts.size, @pieces))
   }
 
+  claim if result is some(output) { @is_short or is_in_full(output) }
+
   // Parts leave in the order that they came, and none is lost.
   claim @pieces == old @pieces
   claim @parts == old @parts + if result is some(output) { [output] } else { [] }
@@ -202,6 +210,16 @@ spec fn resolves(output: Output, labels: [Text], places: Map<Text, Place>) -> Bo
 
 fn resolve(pending: Pending, places: Map<Text, Place>, counts: SubitemCounts) -> Output {
   claim resolves(result, pending.reference.labels, places)
+  claim every mistake in result.mistakes {
+    mistake is :missing_clause(label) and pending.reference.labels.has(label)
+  }
+
+  claim if pending.here is some(here) {
+    result.content is :citation(citation)
+      and nearby.may_leave_out(citation.left_out, citation.runs, here)
+  } else {
+    is_in_full(result)
+  }
 
   var cited = List<Place>(), mistakes = List<Mistake>()
   labels = pending.reference.labels

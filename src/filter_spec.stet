@@ -75,6 +75,7 @@ spec fn is_part_for(part: Output, pieces: [Piece], at: Int) -> Bool {
     and cites_targets(citation.runs, reference.labels, pieces)
     and ranges.are_in_order(citation.runs)
     and ranges.are_joined(citation.runs)
+    and nearby.may_leave_out(citation.left_out, citation.runs, latest_place(pieces[..at]))
     and citation.is_from_appendix == (latest_heading(pieces[..at])[0] != 0)
     and citation.is_capitalized == reference.is_capitalized
     and marks_missing(part.mistakes, reference.labels, pieces)
@@ -134,6 +135,7 @@ spec fn is_held_for(held: Held, pieces: [Piece]) -> Bool {
     :ready(part) => is_ready_for(part, pieces)
     :pending(pending) => last == :reference(pending.reference)
       and pending.is_from_appendix == (latest_heading(pieces[..pieces.size - 1])[0] != 0)
+      and if pending.here is some(here) { here == latest_place(pieces[..pieces.size - 1]) }
   }
 }
 
@@ -141,6 +143,10 @@ spec fn is_outline_of(outline: Outline, pieces: [Piece]) -> Bool {
   outline.heading == latest_heading(pieces)
     and outline.brackets == latest_brackets(pieces)
     and every label: Text { outline.places.get(label) == target(pieces, label) }
+}
+
+pub spec fn is_in_full(output: Output) -> Bool {
+  if output.content is :citation(citation) { citation.left_out is :nothing }
 }
 
 // All that's printed for one part.

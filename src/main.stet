@@ -1,7 +1,9 @@
 import cli
 import io
 import system
-import ./filter { Filter, Output, are_parts_for, is_blocked, is_sound, unmarked_is_sound }
+import ./filter {
+  Filter, Output, are_parts_for, is_blocked, is_in_full, is_sound, unmarked_is_sound,
+}
 import ./markup { Piece }
 import ./mistakes { Mistake }
 import ./wording { TableError, Wording }
@@ -84,6 +86,9 @@ fn run(options: Options) -> Bool {
   claim if succeeds { Stdout.write.calls.size == released_parts().size }
   claim never uses Console except [Stdout.write]
 
+  // Without --short, every reference is given in full.
+  claim before Output.text(output, _) { options.short or is_in_full(output) }
+
   wording = Wording.parse(io.read_text(options.wording.path()), options.language)
   var input = io.reader_or_stdin(options.contract?.path())
   var is_correct = false
@@ -122,6 +127,8 @@ fn stream(
       and output == part
       and identical(used, wording)
   }
+
+  claim before Output.text(output, _) { is_short or is_in_full(output) }
 
   // Whenever it waits for input, anything that's held is behind a reference to a later clause.
   claim before read_whole_line(_) {

@@ -1,7 +1,9 @@
 // Decides what a reference leaves out, when it cites items near the place where it stands.
 
+part nearby_spec
+
 import ./lookalikes { SubitemCounts }
-import ./outline { Place, items_mark, split_place }
+import ./outline { Place, counts_of, heading_of, items_mark, split_place }
 import ./ranges { Run }
 
 // What goes from each address. Where the item's letter goes, the clause's number goes too.
@@ -10,6 +12,8 @@ pub type LeftOut = nothing | clause | clause_and_item
 // As much as the runs share with `here`, the latest heading or item before the reference, so long
 // as a reader can still tell what they name.
 pub fn left_out(runs: [Run], here: Place, counts: SubitemCounts) -> LeftOut {
+  claim may_leave_out(result, runs, here)
+
   most = shared(runs, here)
   if most is :nothing { return most }
   if most is :clause_and_item and not lookalikes.need_letter(runs, here, counts) { return most }
@@ -17,6 +21,9 @@ pub fn left_out(runs: [Run], here: Place, counts: SubitemCounts) -> LeftOut {
 }
 
 fn shared(runs: [Run], here: Place) -> LeftOut {
+  claim (result is not :nothing) == may_leave_out(:clause, runs, here)
+  claim (result is :clause_and_item) == may_leave_out(:clause_and_item, runs, here)
+
   (heading, counts) = split_place(here)
   clause = heading + [items_mark]
   is_in_clause = heading.size > 1

@@ -85,6 +85,8 @@ pub fn citation_text(citation: Citation, wording: Wording) -> Text {
 }
 
 fn group_text(runs: [Run], names_main: Bool, left_out: LeftOut, wording: Wording) -> Text {
+  require not runs.is_empty()
+
   claim result == group_words(runs, names_main, left_out, wording)
 
   var items = List<Text>()
