@@ -42,3 +42,15 @@ numeral=$(awk 'BEGIN { for (n = 0; n < 300; n++) printf "m" }')
 [ "$(head -n 1 out)" = "punkterna 1 (a)–(qatl) och 1 (qatl)(i)–($numeral)" ]
 [ "$(tail -n 1 out)" = "($numeral)" ]
 [ "$(wc -l < out)" -eq 600002 ]
+
+# With --short, the clause's own line cites them all, and each of them cites itself.
+awk 'BEGIN {
+  printf "# [[k1"; for (n = 2; n <= 600000; n++) printf ", k%d", n; print "]]"
+  for (n = 1; n <= 600000; n++) printf "#%s {#k%d} [[k%d]]\n", n <= 300000 ? "item" : "subitem", n, n
+}' > in
+"$PROGRAM" -w "$table" --short in > out
+[ "$(head -n 1 out)" = "1 punkterna (a)–(qatl) och (qatl)(i)–($numeral)" ]
+[ "$(sed -n 300001p out)" = "(qatl) punkt (qatl)" ]
+[ "$(sed -n 300002p out)" = "(i) punkt (qatl)(i)" ]
+[ "$(tail -n 1 out)" = "($numeral) punkt ($numeral)" ]
+[ "$(wc -l < out)" -eq 600001 ]
