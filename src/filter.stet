@@ -19,7 +19,9 @@ data Pending {
   line: Size,
   reference: Reference,
   is_from_appendix: Bool,
-  here: Place?,  // where it stands, if it may be shortened
+
+  // Where it stands, if it may be shortened. Stored inline, this would make every held part larger.
+  here: Frozen<Place>?,
 }
 
 type Held = ready(Output) | pending(Pending)
@@ -104,7 +106,7 @@ fn Filter.add_piece(edit self, take piece: Piece) {
       line,
       reference,
       is_from_appendix: @outline.heading[0] != 0,
-      here: if @is_short { @outline.place() } else { none },
+      here: if @is_short { Frozen.of(@outline.place()) } else { none },
     })
   }
 
