@@ -50,18 +50,32 @@ A reference can't touch a digit or another reference, even across a full stop, s
 
 A reference to an omitted clause becomes `[!!! MISSING CLAUSE: label !!!]`. A repeated label, a skipped level, a misplaced heading, joined numbers, broken markup and text that isn't UTF-8 get similar markers. Each is reported on standard error with its line, the rest of the contract still comes out, and the run fails.
 
+## Short references
+
+With `--short`, or `-s`, a reference leaves out what it shares with the place where it stands. It stands in the latest clause, and in that clause's latest item if there is one. A heading or an item that starts its own line counts, and plain text ends neither. Before the first clause of the main agreement or of an appendix, it stands in none.
+
+| If it cites only | It leaves out | As in |
+|-|-|-|
+| items and subitems of that clause | the clause's number and its appendix | punkt (b), punkterna (b)(ii) och (e) |
+| subitems of that item | the item's letter too | punkt (ii), punkterna (ii)–(iv) |
+
+Any other reference is given in full, all of it. A parent clause or a subclause is another clause. If a label is missing, it gets its marker, and the others decide the wording.
+
+(i), (v) and (x) are both letters and numerals, so a reference keeps more wherever it could be read in two ways. Within item (h), its first subitem is "punkt (h)(i)" and the ninth item is "punkt 1 (i)", but "punkterna (i)–(iii)" and "punkterna (h) och (i)" are clear as they are. Likewise, "punkterna 1 (h)(iv) och (v)" keeps its number, or (v) could be the 22nd item. Output doesn't wait to see if the other one comes, so this happens in short clauses too. [NOTES.md](NOTES.md) has the exact rule, and its limit in an item with 50 subitems or a clause with 243 items.
+
 ## The wording table
 
 [wording.csv](wording.csv) has a row for each phrase and a column for each language. `--language` picks the column, and is `sv` by default. Change the words as you like, or add a column, but keep every row and each of its `{placeholders}`. Like a reference, a placeholder can't touch a digit or another placeholder. Semicolons may separate the cells, as in a Swedish Excel. `last_number` ends a list of numbers, and `last_group` a list that spans several parts of the contract.
 
-The row `item` joins a clause's number to all the brackets of an address. It has `{number}` and then `{item}`, in that order, and these two may touch, even across a full stop. It's the only row that may be left out, and is then `{number} {item}`.
+The row `item` joins a clause's number to all the brackets of an address. It has `{number}` and then `{item}`, in that order, and these two may touch, even across a full stop. It's the only row that may be left out, and is then `{number} {item}`. A short reference doesn't use it.
 
 ## What's proved, and what's only tested
 
 The proofs start at what the parser makes of each line: its text, heading, references and broken markup. They end at the text that's handed to standard output. They hold for every contract and every table that's accepted, and what they say of headings and clauses goes for items and subitems too:
 - **Numbers.** Each heading counts on by one at its level and prints that number. No two headings print the same digits in the same part of the contract.
 - **Items.** Letters restart at each heading, and numerals at each item or heading. Neither changes a heading's number. No two items or subitems in the same part of the contract have the same clause number and brackets, however many there are.
-- **References.** A reference cites exactly the first heading with each of its labels, and prints the same digits or bracket as those headings. An item gets its clause's number and all its brackets, unless it ends a range or follows a sibling. A clause in an appendix is cited with that appendix's number. One in the main agreement says so if the reference stands in an appendix, or also cites one.
+- **References.** A reference cites exactly the first heading with each of its labels, and prints the same digits or bracket as those headings. Unless the reference is shortened, an item gets its clause's number and all its brackets, except where it ends a range or follows a sibling, and a clause in an appendix is cited with that appendix's number. One in the main agreement says so if the reference stands in an appendix, or also cites one.
+- **Short references.** A reference only leaves out its clause's number and appendix if all that it cites are items or subitems of the clause where it stands, and only leaves out a letter if they're all subitems of the item where it stands. Without `--short`, none leaves out anything. All the other points hold with the option too, so it changes no marker and no exit code.
 - **Lists.** A list is in the contract's order, without repeats. Clauses that are next to each other in it, with one parent and consecutive numbers, become one range if there are three or more. A range prints its two ends, and includes nothing that wasn't cited.
 - **Words.** A reference prints the table's phrases with those numbers filled in, and nothing else but commas, a capital and its markers. No table can drop or repeat a placeholder.
 - **Mistakes.** Each reference to an omitted clause, repeated label, skipped level and piece of broken markup gets its marker, and nothing else does. A run that finishes exits with 1 if it printed a marker, and otherwise with 0. So it never succeeds with a label that's cited but isn't on a heading.
@@ -71,6 +85,7 @@ The proofs start at what the parser makes of each line: its text, heading, refer
 Only tested:
 - **Parsing a line that has markup,** so that its text survives, its label is hidden and goes to the right heading, and no reference is overlooked. Random jumbles of markup, and every jumble of three fragments, are compared with a plain model.
 - **That a reader can tell which items a list names,** and never takes the item (i) for a subitem. With the supplied table, the tests read the addresses back out of the finished reference.
+- **That `--short` shortens every reference that it should, and none that could be misread.** The output is compared with a plain model's. Other tests try every way to read a short reference, in clauses of 24 items with up to 11 subitems each, and have to find just one.
 - **That a joined file's heading or item is numbered or fails the run,** and that any `#` can be escaped. Contracts are assembled from files that end in odd ways, and the tests read the finished text.
 - **That a number never runs into the one beside it,** in a contract or in a table. The proofs only say that its digits are there. The tests read the numbers out of the finished text.
 - **Opening the right input, splitting it into lines, and flushing the output,** on a simulated machine and on real pipes.
@@ -78,4 +93,4 @@ Only tested:
 - **That a run does finish,** unless the options or the table are wrong, or reading or writing fails. The proofs don't rule out exit code 2 or a panic. Indexes and arithmetic that aren't proved safe are checked as it runs. The tests include failing reads and writes, 300,000 clauses, and 600,000 items and subitems.
 - **The messages** on standard error, and their line numbers.
 
-Held text is kept in memory. A 100 MB contract takes under 2 seconds and about 100 MB, or 900 MB if all of it has to be held. One with two million items and subitems takes under 3 seconds and 250 MB, or 1.1 GB if it's held.
+Held text is kept in memory. A 100 MB contract takes under 2 seconds and about 100 MB, or 900 MB if all of it has to be held. One with two million items and subitems takes under 3 seconds and 250 MB, or 1.1 GB if it's held. `--short` adds about half a second and up to 200 MB to that.
