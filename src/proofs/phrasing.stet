@@ -30,18 +30,6 @@ proof fn list_contains(items: [[u8]], ending: Phrase, wording: Wording, at: Int)
   if at < items.size - 1 { join_contains(items[..items.size - 1], ", ", at) }
 }
 
-proof fn numbers_show_through(
-  outer: [u8],
-  inner: [u8],
-  run: Run,
-  left_out: LeftOut,
-  wording: Wording,
-) {
-  require outer.contains(inner), shows_numbers(inner, run, left_out, wording)
-
-  claim shows_numbers(outer, run, left_out, wording)
-}
-
 proof fn group_numbers_show_run(group: [Run], left_out: LeftOut, wording: Wording, run: Run) {
   require group.has(run)
 
@@ -149,7 +137,6 @@ proof fn group_shows_run(
 
   named = wording.filled(noun, [numbers])
   wording.shows_value(noun, [numbers], 0)
-  numbers_show_through(named, numbers, run, left_out, wording)
 
   wording.shows_value(:in_main, [named], 0)
   wording.shows_value(:in_appendix, [named, digits([run.parent.first() else 0])], 0)
