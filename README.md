@@ -71,24 +71,26 @@ The row `item` joins a clause's number to all the brackets of an address. It has
 
 ## What's proved, and what's only tested
 
-The proofs start at what the parser makes of each line: its text, heading, references and broken markup. They end at the text that's handed to standard output. They hold for every contract and every table that's accepted, and what they say of headings and clauses goes for items and subitems too:
-- **Numbers.** Each heading counts on by one at its level and prints that number. No two headings print the same digits in the same part of the contract.
-- **Items.** Letters restart at each heading, and numerals at each item or heading. Neither changes a heading's number. No two items or subitems in the same part of the contract have the same clause number and brackets, however many there are.
-- **References.** A reference cites exactly the first heading with each of its labels, and prints the same digits or bracket as those headings. Unless the reference is shortened, an item gets its clause's number and all its brackets, except where it ends a range or follows a sibling, and a clause in an appendix is cited with that appendix's number. One in the main agreement says so if the reference stands in an appendix, or also cites one.
-- **Short references.** A reference only leaves out its clause's number and appendix if all that it cites are items or subitems of the clause where it stands, and only leaves out a letter if they're all subitems of the item where it stands. Without `--short`, none leaves out anything. All the other points hold with the option too, so it changes no marker and no exit code.
-- **Lists.** A list is in the contract's order, without repeats. Clauses that are next to each other in it, with one parent and consecutive numbers, become one range if there are three or more. A range prints its two ends, and includes nothing that wasn't cited.
+The proofs start once a line has been split into its text, heading, references and broken markup, and end at the text that's handed to standard output. Finding the markup is only tested.
+
+These points are proved for every contract and every table that's accepted, with or without `--short`. What they say of headings and clauses goes for items and subitems too.
+- **Numbers.** Each heading counts on by one at its level and prints that number. No two clauses have the same number within the main agreement or within one appendix, and no two appendices do.
+- **Items.** Letters restart at each heading, and numerals at each item or heading. Neither changes a heading's number. Within the main agreement or one appendix, no two items or subitems have the same clause number and brackets, however many there are.
+- **References.** A reference cites exactly the first heading with each of its labels, and prints the same digits or bracket as those headings. An item gets its clause's number and all its brackets, unless it ends a range or follows a sibling in a list. A clause in an appendix is cited with that appendix's number. One in the main agreement says so if the reference stands in an appendix, or also cites one.
+- **Short references.** Only with `--short` may a reference say less than that. It may leave out the clause's number and appendix only if it cites nothing but items or subitems of the clause where it stands. It may leave out the letter too only if it cites nothing but subitems of the item where it stands. In a run that finishes, the option changes no marker and no exit code.
+- **Lists.** A list is in the contract's order, without repeats. Clauses that are next to each other in it, with one parent and consecutive numbers, become one range if there are three or more. A range prints its two ends, and every clause that it counts through was cited. Their subclauses and items needn't be: citing 2, 3 and 4 gives "2–4" even if there is a 3.1.
 - **Words.** A reference prints the table's phrases with those numbers filled in, and nothing else but commas, a capital and its markers. No table can drop or repeat a placeholder.
-- **Mistakes.** Each reference to an omitted clause, repeated label, skipped level and piece of broken markup gets its marker, and nothing else does. A run that finishes exits with 1 if it printed a marker, and otherwise with 0. So it never succeeds with a label that's cited but isn't on a heading.
+- **Mistakes.** Each reference to an omitted clause, repeated label, skipped level and piece of broken markup gets its marker, and nothing else does. A run that finishes exits with 1 if it added a marker, and otherwise with 0. So it never succeeds with a label that's cited but isn't on a heading.
 - **Nothing is lost.** A run that finishes has read until there were no more lines, parsed each one once, and written all that the parser found, once and in order. A line of UTF-8 without `#` or `[[` is passed on unchanged.
 - **Waiting.** Before each line is read, everything has been written, up to the first reference to a clause that hasn't come.
 
 Only tested:
 - **Parsing a line that has markup,** so that its text survives, its label is hidden and goes to the right heading, and no reference is overlooked. Random jumbles of markup, and every jumble of three fragments, are compared with a plain model.
 - **That a reader can tell which items a list names,** and never takes the item (i) for a subitem. With the supplied table, the tests read the addresses back out of the finished reference.
-- **That `--short` shortens every reference that it should, and none that could be misread.** The output is compared with a plain model's. Other tests try every way to read a short reference, in clauses of 24 items with up to 11 subitems each, and have to find just one.
+- **That `--short` shortens every reference that it should, and none that could be misread.** The output is compared with a plain model's. Other tests try every way to read a short reference, in clauses of 24 items with up to 11 subitems each, and have to find just one. There is a known exception in an item with 50 subitems or a clause with 243 items.
 - **That a joined file's heading or item is numbered or fails the run,** and that any `#` can be escaped. Contracts are assembled from files that end in odd ways, and the tests read the finished text.
 - **That a number never runs into the one beside it,** in a contract or in a table. The proofs only say that its digits are there. The tests read the numbers out of the finished text.
-- **Opening the right input, splitting it into lines, and flushing the output,** on a simulated machine and on real pipes.
+- **Reading the options, opening the right input, splitting it into lines, and flushing the output,** on a simulated machine and on real pipes.
 - **Reading the table,** choosing its column, what it takes for the row `item`, and which placeholder gets which value. The output after every line is compared with a second model's, in Swedish and English. What a table's words mean isn't checked at all.
 - **That a run does finish,** unless the options or the table are wrong, or reading or writing fails. The proofs don't rule out exit code 2 or a panic. Indexes and arithmetic that aren't proved safe are checked as it runs. The tests include failing reads and writes, 300,000 clauses, and 600,000 items and subitems.
 - **The messages** on standard error, and their line numbers.
