@@ -1,8 +1,7 @@
 # Notes
 
 ## Open questions about the spec
-- **May `--short` print a bracket that could be either an item or a subitem?** Taken as no, since rule 9 outranks the ticket. Inside (h), the ticket makes "punkt (i)" of both the ninth item and (h)'s first subitem. So they read "punkt 1 (i)" and "punkt (h)(i)". Rule 5 forbids waiting to see if the other one comes, so a first subitem that's cited alone keeps its letter even in a clause that turns out to be short.
-- **Is it enough to allow for 26 items or subitems that haven't come yet?** Taken as yes. The ticket's own cases print "(c)" and "(ii)" before the filter can know that no 100th subitem or 243rd item follows. So a bare bracket can still fit two places if the other one comes later, but only where an item has 50 subitems or a clause 243 items.
+None.
 
 ## Rules that must always hold
 1. Every reference shows the number that is printed on its target, and says which appendix that is in if it could be mistaken.
@@ -16,7 +15,7 @@
    - A file's last characters escape the next one's `#`.
    - A file ends in a bare `#`, `#appendix`, `#item` or `#subitem`, with no title or space after it.
    - A heading's line ends in `{`, and the next file starts with a heading such as `# a}`, which makes a label.
-9. With the supplied table, a reader of the finished contract can tell exactly which items a reference names. No two items have one address, and the ninth item, (i), is never taken for a subitem. This is about references: on its own line, each prints just its last bracket.
+9. With the supplied table, a reader of the finished contract can tell exactly which items a reference names. No two items have one address, and the ninth item, (i), is never taken for a subitem. This is about references: on its own line, each prints just its last bracket. With `--short`, it has one limit: a bare bracket can fit two places if the other one comes later, but only where an item has 50 subitems or a clause 243 items.
 10. Each of these rules for clauses and headings holds for items and subitems too.
 11. Without `--short`, no reference leaves out what it shares with the place where it stands.
 12. `--short` changes only the words of references. The markers and the exit code are the same.
@@ -25,6 +24,7 @@
 - Citing a clause cites its subclauses, so 2, 3 and 4 become "2–4" even if there is a 3.1. It doesn't work the other way: 3.1 never stands in for 3.
 - The notation and the table are as README.md gives them, and appendices are numbered, not lettered.
 - A subclause can't be cited by hand. `[[pris]].2` is a mistake, since 1.2 isn't the number on its target.
+- A letter or a colon may touch a reference, as in `[[pris]]a` or `[[pris]]:2`, and isn't checked.
 - A range that's written by hand is the author's own text, and isn't checked.
 - What only resembles markup, such as `[pris]]` or `[ [pris]]`, is plain text.
 - A contract must be UTF-8, and UTF-16 isn't looked for. A UTF-16 file that has only ASCII and no byte order mark may pass with nothing numbered.
@@ -38,10 +38,11 @@
 - Citing a clause cites its items, and citing an item its subitems. One that's cited along with its parent is still listed, and interrupts a range. An item is never a subclause's sibling.
 - An item that ends a range, or comes straight after a sibling in a list, shows only its last bracket, even if it starts a range: "1 (a) och (c)–(e)".
 - With `--short`, a reference under an item that has no clause, or under a subitem that has no item, doesn't stand in the missing one: "punkt 0 (a)", "punkt (0)(i)".
+- `--short` doesn't print a bracket that could be either an item or a subitem. Inside (h), the ninth item is "punkt 1 (i)" and (h)'s first subitem is "punkt (h)(i)". Output doesn't wait to see if the other one comes, so that holds even in a clause that turns out to be short.
 - With `--short`, a reference that could be misread keeps its item's letter, and if it still could, reads as it does without the option. It could be misread if:
   - It has only lone brackets, stands in an item, and all of them fit both that item's subitems and the clause's items: "(i)" and "(i)–(v)", but not "(i)–(iii)" or "(h) och (i)".
   - What comes straight after a subitem fits both that subitem's siblings and the clause's items, and no later sibling settles it: "(h)(iv) och (v)".
-- For that rule, the contract is known as far as the reference or its last target, whichever is later. The clause's items, and the subitems of the latest item by then, are taken to go on to at least 26.
+- For that rule, the contract is known as far as the reference or its last target, whichever is later. The clause's items, and the subitems of the latest item by then, are taken to go on to at least 26. No more that are still to come are allowed for, which gives rule 9 its limit.
 - `##item` and `##subitem` at the start of a line are mistakes, as `##appendix` is. In the middle of a line, both words count as `appendix` does.
 - A letter that's typed by hand is the author's own text, and isn't checked.
 - A heading may be indented, also by characters that can't be seen, such as a zero-width space. Any other line that starts with `#` is a mistake, so that a mistyped heading can't go unnumbered.

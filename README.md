@@ -38,7 +38,11 @@ A letter that you type, at the start of a line or as in `[[pris]] (b)` or `[[pri
 
 If a file without its last newline is joined to the next, a heading or an item lands in the middle of a line. So a run of `#` there, with or without `appendix`, `item` or `subitem`, is a mistake if whitespace follows it or it ends the input. It gets `[!!! MISPLACED HEADING !!!]` and no number, and a label after it is misplaced too. That includes "C# och" and "order # 5", so escape those, as in `# Utveckling i C\# {#cs}`. "#5", "C#," and "villkor.html#pris" are plain text.
 
-A joined heading still passes unnoticed if the file before it ends with characters that escape its `#`, as `\`, `C\#` and `\{` do. Two rarer joins also read as correct text: a file that ends in a bare `#`, `#appendix`, `#item` or `#subitem`, with no title or space after it, and a heading's line that ends in `{` before one such as `# a}`, which makes a label. Ending every file with a newline avoids them all.
+A joined heading still passes unnoticed if the file before it ends with characters that escape its `#`, as `\`, `C\#` and `\{` do. Two rarer joins also read as correct text: a file that ends in a bare `#`, `#appendix`, `#item` or `#subitem`, with no title or space after it, and a heading's line that ends in `{` before one such as `# a}`, which makes a label. A file that ends in `\` also escapes a reference that starts the next. Ending every file with a newline avoids them all.
+
+One run is one contract, with one set of labels. An agreement that's attached to it, or follows it in the input, shares its labels and its numbering, so run that one by itself.
+
+A heading inside a comment, such as between lines with `<!--` and `-->`, still counts. It takes a number and can be cited.
 
 A list is put in the contract's order, without repeats. Three or more consecutive clauses with the same parent become a range, and so do appendices. A clause in an appendix is always cited with it: "punkt 2 i bilaga 1". One in the main agreement gets "i huvudavtalet" if the reference stands in an appendix, or also cites one.
 
