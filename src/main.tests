@@ -415,6 +415,65 @@ test "so does an item that's misplaced or mistyped" with scenarios {
   })
 }
 
+test "so does a space between # and appendix, item or subitem" with scenarios {
+  with_tool(() => {
+    remedies = "write #appendix (or #item, #subitem), or start the title with a capital"
+    message = "a space between # and appendix, item or subitem: {remedies}"
+    stderr = """
+      clauses: line 2: {message}
+      clauses: line 4: {message}
+      clauses: line 4: a heading has only one label, on its line and before any other #
+      clauses: line 5: {message}
+
+      """
+    input = """
+      # Pris \{#pris}
+      # appendix Prislista
+      ## Timpris
+      # item konsult \{#k}
+        ##\tsubitem
+      #item resor
+      # Tvist
+      Se [[pris]].
+
+      """
+    stdout = """
+      1 Pris
+      [!!! BAD HEADING !!!]# appendix Prislista
+      1.1 Timpris
+      [!!! BAD HEADING !!!]# item konsult [!!! MISPLACED LABEL !!!]\{#k}
+        [!!! BAD HEADING !!!]##\tsubitem
+      (a) resor
+      2 Tvist
+      Se punkt 1.
+
+      """
+    expect run_command("-w w.csv", input: input) == CommandResult { exit_code: 1, stdout, stderr }
+  })
+}
+
+test "a title may otherwise start with one of those words" with scenarios {
+  with_tool(() => {
+    input = """
+      # Appendix overview
+      ## items supplied
+      ## \{#x} item prices
+      #item item by item, under [[x]]
+      #appendix item list
+
+      """
+    stdout = """
+      1 Appendix overview
+      1.1 items supplied
+      1.2 item prices
+      (a) item by item, under clause 1.2
+      Appendix 1 item list
+
+      """
+    expect run_command("-w w.csv -l en", input: input) == CommandResult { stdout }
+  })
+}
+
 test "a typed letter is plain text, and the table words an item's address" with scenarios {
   with_tool(() => {
     write_file("led.csv", table_text().replace("\{number} \{item}", "\{number} led \{item}"))
