@@ -198,6 +198,56 @@ test "however files are joined, a run that succeeds numbers its headings and cit
   for at in 0..files.size { expect_assembled_rightly(files[at..].first_items(2)) }
 }
 
+// Whatever may stand before a line's #, between it and the first word, or after that word.
+table Gap        | written: Str {
+  space          | " "
+  tab            | "\t"
+  no_break_space | "\u{a0}"
+  em_space       | "\u{2003}"
+  cr             | "\r"
+  page_break     | "\u{c}"
+}
+
+// `meant` is what an author who writes the word wants to see, after clause 1.1's item (a).
+table FirstWord | written: Str  | meant: Str {
+  appendix      | "appendix"    | "Bilaga 1"
+  item          | "item"        | "(b)"
+  subitem       | "subitem"     | "(i)"
+  capitalized   | "Appendix"    | ""
+  longer        | "items"       | ""
+  punctuated    | "subitem,"    | ""
+  later         | "an appendix" | ""
+}
+
+fn expect_level_as_meant(indent: Str, hashes: Str, gap: Str, word: FirstWord, wording: Wording) {
+  for end in ["", "\n", "\r\n", " A\n", "\u{a0}A", " \{#a}\n"] {
+    line = "{indent}{hashes}{gap}{word.written}{end}"
+    output = printed(["#\n", "##\n", "#item\n", line], wording)
+    is_well_written = if word.meant == "" { gap != "" } else { hashes == "#" and gap == "" }
+    expect (line, output.has_mistake) == (line, not is_well_written)
+    if output.has_mistake { continue }
+
+    clause = if hashes == "#" { "2" } else { "1.2" }
+    start = if word.meant == "" { "{clause}{gap}{word.written}" } else { "{word.meant}" }
+    expect output.text.starts_with("1\n1.1\n(a)\n{indent}{start}")
+  }
+}
+
+test "however it's spaced, an appendix or an item comes out as one or fails the run" (
+  gaps: List<Gap>,
+  start: Start,
+) {
+  wording = swedish()
+  for size in 0..=gaps.size {
+    gap = gaps[..size].map(gap => gap.written).join("")
+    for hashes in ["#", "##"] {
+      for word in FirstWord.all {
+        expect_level_as_meant(start.written, hashes, gap, word, wording)
+      }
+    }
+  }
+}
+
 // What a file may end with, whole or cut off.
 table Ending | written: Str {
   nothing    | ""
