@@ -44,6 +44,7 @@ None.
   - What comes straight after a subitem fits both that subitem's siblings and the clause's items, and no later sibling settles it: "(h)(iv) och (v)".
 - For that rule, the contract is known as far as the reference or its last target, whichever is later. The clause's items, and the subitems of the latest item by then, are taken to go on to at least 26. No more that are still to come are allowed for, which gives rule 9 its limit.
 - `##item` and `##subitem` at the start of a line are mistakes, as `##appendix` is. In the middle of a line, both words count as `appendix` does.
+- `# appendix`, `# item` and `# subitem` are bad headings with any whitespace on that line before the word, if the word ends at whitespace or the end of the input. So `# item, ...` is a clause.
 - A letter that's typed by hand is the author's own text, and isn't checked.
 - A heading may be indented, also by characters that can't be seen, such as a zero-width space. Any other line that starts with `#` is a mistake, so that a mistyped heading can't go unnumbered.
 - Only the backslash straight before a run of `#` is dropped, so `\\#` prints `\#`.

@@ -30,6 +30,8 @@ A contract is UTF-8 text. All but this markup is copied as it is.
 | `[[e, a, c, b]]`, on one line | punkterna 1–3 och 5 |
 | `\[[`, `\{#`, `\#`, `\##` … | those characters, without the backslash |
 
+A space after the `#` doesn't make an appendix or an item. `# appendix Prislista`, `# item` and `## subitem` get `[!!! BAD HEADING !!!]` and no number. Write `#appendix`, `#item` or `#subitem`, or start a clause's title with a capital. `# Appendix A`, `# items` and `# {#x} item` are clauses.
+
 A label is made of letters, digits and `-_.:`, and case matters. Headings and items share one set of labels.
 
 An item belongs to the latest clause, and a subitem to that clause's latest item. Letters restart at each heading, and run on past plain text. A reference gives the whole address, as in "punkt 1.1 (b)(ii) i bilaga 2". The ninth item and a first subitem both print (i) on their own lines, so indent your subitems.
@@ -93,6 +95,7 @@ Only tested:
 - **That a reader can tell which items a list names,** and never takes the item (i) for a subitem. With the supplied table, the tests read the addresses back out of the finished reference.
 - **That `--short` shortens every reference that it should, and none that could be misread.** The output is compared with a plain model's. Other tests try every way to read a short reference, in clauses of 24 items with up to 11 subitems each, and have to find just one. There is a known exception in an item with 50 subitems or a clause with 243 items.
 - **That a joined file's heading or item is numbered or fails the run,** and that any `#` can be escaped. Contracts are assembled from files that end in odd ways, and the tests read the finished text.
+- **That a space after `#` never makes a clause of an appendix or an item.** The tests draw the whitespace, and read the finished text.
 - **That a number never runs into the one beside it,** in a contract or in a table. The proofs only say that its digits are there. The tests read the numbers out of the finished text.
 - **Reading the options, opening the right input, splitting it into lines, and flushing the output,** on a simulated machine and on real pipes.
 - **Reading the table,** choosing its column, what it takes for the row `item`, and which placeholder gets which value. The output after every line is compared with a second model's, in Swedish and English. What a table's words mean isn't checked at all.

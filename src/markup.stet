@@ -107,6 +107,12 @@ fn Parser.read_start(edit self) {
 
   // Without a space, a title that starts with a digit would run into the number.
   if not is_at_word_end(@rest[size..]) { return @reject(:bad_heading, size) }
+
+  // "# appendix" may be meant as an appendix, or as a clause with that title.
+  if size == hashes and is_first_word_keyword(@rest[size..]) {
+    return @reject(:spaced_keyword, size)
+  }
+
   @add(:heading(Heading { level }))
   @heading_at = @pieces.size - 1
   @skip(size)
@@ -171,6 +177,11 @@ fn Parser.read_label(edit self) {
 
 fn keyword_at(text: Str) -> Keyword? {
   Keyword.all.first_where(keyword => text.starts_with(keyword.name))
+}
+
+fn is_first_word_keyword(title: Str) -> Bool {
+  (_, words) = unicode.split_prefix_where(title, c => c.is_space())
+  keyword_at(words) is some(keyword) and is_at_word_end(words[keyword.name.size..])
 }
 
 // Returns the text before `close`. Giving up at the first delimiter keeps a line that's full of

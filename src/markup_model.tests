@@ -32,9 +32,10 @@ const fragments: List<Text> = [
   "\u{200b}",
   "#item",
   "#subitem",
+  "item",
 ]
 
-type Fragment = Int where 0 <= it < 27
+type Fragment = Int where 0 <= it < 28
 
 // These know only the characters that the fragments have.
 fn is_space(c: Char) -> Bool { c is ' ' | '\t' | '\r' | '\n' | '\u{c}' | '\u{a0}' }
@@ -81,6 +82,12 @@ fn heading_at(text: Str) -> (Heading, Str) {
   (Heading { level: :depth(depth) }, text[depth..])
 }
 
+fn is_spaced_keyword(line: Str) -> Bool {
+  words = text_of(line.char_list().map(c => if is_space(c) { ' ' } else { c }))
+  [hashes, "appendix" | "item" | "subitem", ..] = words.words().list() else return false
+  hashes.bytes.all(byte => byte == '#')
+}
+
 // Moves one character from the line to the pieces.
 fn copy_char(edit pieces: List<Piece>, rest: Str) -> Str {
   c = rest.char_list()[0]
@@ -94,11 +101,12 @@ fn model_pieces(line: Str) -> List<Piece> {
 
   if rest.starts_with("#") {
     (heading, title) = heading_at(rest)
-    if ends_word(title) {
+    is_spaced = is_spaced_keyword(rest)
+    if ends_word(title) and not is_spaced {
       pieces.push(:heading(heading))
       rest = title
     } else {
-      pieces.push(:mistake(:bad_heading))
+      pieces.push(:mistake(if is_spaced { :spaced_keyword } else { :bad_heading }))
       while rest.starts_with("#") { rest = copy_char(edit pieces, rest) }
     }
   }

@@ -5,6 +5,7 @@ pub type Mistake =
   | duplicate_label(Text)
   | skipped_level
   | bad_heading
+  | spaced_keyword
   | misplaced_heading
   | bad_label
   | misplaced_label
@@ -21,7 +22,7 @@ pub fn Mistake.marker(self) -> Text {
     :missing_clause(label) => "[!!! MISSING CLAUSE: {label} !!!]"
     :duplicate_label(label) => "[!!! DUPLICATE LABEL: {label} !!!]"
     :skipped_level => "[!!! SKIPPED LEVEL !!!]"
-    :bad_heading => "[!!! BAD HEADING !!!]"
+    :bad_heading | :spaced_keyword => "[!!! BAD HEADING !!!]"
     :misplaced_heading => "[!!! MISPLACED HEADING !!!]"
     :bad_label => "[!!! BAD LABEL !!!]"
     :misplaced_label => "[!!! MISPLACED LABEL !!!]"
@@ -37,6 +38,7 @@ pub fn Mistake.explanation(self) -> Text {
     :duplicate_label(label) => "an earlier heading already has the label {label}"
     :skipped_level => "this heading has no parent at the level above it"
     :bad_heading => "expected a space after a heading's # (write \\# for plain text)"
+    :spaced_keyword => "a space between # and appendix, item or subitem: write #appendix (or #item, #subitem), or start the title with a capital"
     :misplaced_heading => "a # in the middle of a line: start a new line (LF or CR LF) for a heading, or write \\# for plain text"
     :bad_label => "expected a label such as \{#fees}"
     :misplaced_label => "a heading has only one label, on its line and before any other #"

@@ -331,7 +331,10 @@ fn expect_escapable(neighbors: [Neighbor], wording: Wording) {
   for written in [each_escaped, runs_escaped] {
     expect (written, printed(lines_of(written), wording)) == (written, Printed { text })
     if not text.has('\n') {
-      expect (written, printed(["# {written}. \{#a}\n", "[[a]]"], wording))
+      // A title can only start with one of the words if its label comes first.
+      is_word_first = "{text}.".words().first() is some("appendix" | "item" | "subitem")
+      heading = if is_word_first { "# \{#a} {written}.\n" } else { "# {written}. \{#a}\n" }
+      expect (written, printed([heading, "[[a]]"], wording))
         == (written, Printed { text: "1 {text}.\npunkt 1" })
     }
   }
