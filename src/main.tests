@@ -88,6 +88,37 @@ test "an omitted clause leaves a marker, and the run fails" with scenarios {
   })
 }
 
+test "so it does inside Markdown's escaped brackets" with scenarios {
+  with_tool(() => {
+    input = "# Pris\nDröjsmål regleras i \\[[[vite]]\\].\n"
+    expect run_command("-w w.csv", input: input) == CommandResult {
+      exit_code: 1,
+      stdout: "1 Pris\nDröjsmål regleras i \\[[!!! MISSING CLAUSE: vite !!!]\\].\n",
+      stderr: "clauses: line 2: no clause has the label vite\n",
+    }
+  })
+}
+
+test "the last two brackets of a run open a reference" with scenarios {
+  with_tool(() => {
+    input = """
+      # Pris \{#pris}
+      Se \\[[[vite]]\\], [[[pris]]] och [\u{200b}[[pris]]].
+      Skriv \\[[pris]] eller [\\[[pris]]], inte [ [pris]].
+      # Vite \{#vite}
+
+      """
+    stdout = """
+      1 Pris
+      Se \\[punkt 2\\], [punkt 1] och [\u{200b}punkt 1].
+      Skriv [[pris]] eller [[[pris]]], inte [ [pris]].
+      2 Vite
+
+      """
+    expect run_command("-w w.csv", input: input) == CommandResult { stdout }
+  })
+}
+
 test "every other mistake leaves a marker, and the run fails" with scenarios {
   with_tool(() => {
     inputs: [[u8]] = ["# \{#a}\n# \{#a}", "## A", "#A", "# \{#}", "\{#a}", "[[a", [0xe5]]
