@@ -356,6 +356,46 @@ test "so it can in every short text" {
   }
 }
 
+// Whatever may stand around a reference.
+table Surround | written: Str {
+  open         | "["
+  close        | "]"
+  escaped_open | "\\["
+  backslash    | "\\"
+  space        | " "
+  unseen       | "\u{200b}"
+}
+
+fn expect_reference_noticed(before: [Surround], after: [Surround], wording: Wording) {
+  (start, end) = (before.map(part => part.written), after.map(part => part.written))
+  line = "{start.join("")}[[vite]]{end.join("")}\n"
+  (omitted, present) = (printed([line], wording), printed([line, "# \{#vite}"], wording))
+  if before.last() is some(:backslash) {
+    expect (line, omitted.text.contains("[[vite]]")) == (line, true)
+  } else {
+    expect (line, omitted.text.count("[!!! MISSING CLAUSE: vite !!!]")) == (line, 1)
+    expect omitted.has_mistake and present.text.count("punkt 1") == 1
+  }
+}
+
+test "only a backslash straight before it hides a reference, whatever brackets stand around it" (
+  before: List<Surround>,
+  after: List<Surround>,
+) {
+  expect_reference_noticed(before, after, swedish())
+}
+
+test "so it is after every short run of brackets" {
+  wording = swedish()
+  for a in Surround.all {
+    for b in Surround.all {
+      for c in Surround.all {
+        for d in Surround.all { expect_reference_noticed([a, b, c], [d], wording) }
+      }
+    }
+  }
+}
+
 type Name = a | b | c | d | e | f | omitted | also_omitted
 type Names = List<Name> where it.size > 0
 
