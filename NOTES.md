@@ -7,7 +7,7 @@ None.
 1. Every reference shows the number that is printed on its target, and says which appendix that is in if it could be mistaken.
 2. No two clauses get the same number within the main agreement or within one appendix.
 3. A range never includes a clause that I didn't cite, and no clause that I cited is left out.
-4. A reference to an omitted clause leaves a marker that I can't miss, and the run fails.
+4. A reference to an omitted clause leaves a marker that I can't miss, and the run fails. That holds whatever square brackets stand around it. Only a backslash straight before its own two opening brackets makes it text.
 5. Output only waits while a reference to a later clause is unresolved.
 6. The rest of my text comes out unchanged and in order, and a run that succeeds shows no labels.
 7. I can write any `#` so that it prints as itself and doesn't fail the run.

@@ -34,6 +34,8 @@ A space after the `#` doesn't make an appendix or an item. `# appendix Prislista
 
 A label is made of letters, digits and `-_.:`, and case matters. Headings and items share one set of labels.
 
+In a run of three or more `[`, the last two open the reference, and a backslash before that run is plain text. So Markdown's `\[[[vite]]\]` prints `\[punkt 2\]`. To print three brackets, write `[\[[`.
+
 An item belongs to the latest clause, and a subitem to that clause's latest item. Letters restart at each heading, and run on past plain text. A reference gives the whole address, as in "punkt 1.1 (b)(ii) i bilaga 2". The ninth item and a first subitem both print (i) on their own lines, so indent your subitems.
 
 A letter that you type, at the start of a line or as in `[[pris]] (b)` or `[[pris]](b)`, is your own text and isn't checked. It stays the same when an item is left out, and the run succeeds. Write `#item` with a label, and cite that instead.
@@ -95,6 +97,7 @@ Only tested:
 - **That a reader can tell which items a list names,** and never takes the item (i) for a subitem. With the supplied table, the tests read the addresses back out of the finished reference.
 - **That `--short` shortens every reference that it should, and none that could be misread.** The output is compared with a plain model's. Other tests try every way to read a short reference, in clauses of 24 items with up to 11 subitems each, and have to find just one. There is a known exception in an item with 50 subitems or a clause with 243 items.
 - **That a joined file's heading or item is numbered or fails the run,** and that any `#` can be escaped. Contracts are assembled from files that end in odd ways, and the tests read the finished text.
+- **That no square brackets around a reference hide it.** The tests draw brackets and backslashes on both sides, and look for its number or its marker in the finished text.
 - **That a space after `#` never makes a clause of an appendix or an item.** The tests draw the whitespace, and read the finished text.
 - **That a number never runs into the one beside it,** in a contract or in a table. The proofs only say that its digits are there. The tests read the numbers out of the finished text.
 - **Reading the options, opening the right input, splitting it into lines, and flushing the output,** on a simulated machine and on real pipes.

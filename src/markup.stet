@@ -119,13 +119,13 @@ fn Parser.read_start(edit self) {
 }
 
 fn Parser.read_markup(edit self) {
-  if @rest.starts_with("\\[[") or @rest.starts_with("\\\{#") {
+  if (@rest.starts_with("\\[[") and opens_reference(@rest[1..])) or @rest.starts_with("\\\{#") {
     @skip(1)
     @keep(2)
   } else if @rest.starts_with("\\#") {
     @skip(1)
     @keep(@rest.skip(0, "#"))
-  } else if @rest.starts_with("[[") and not @rest.starts_with("[[[") {
+  } else if opens_reference(@rest) {
     @read_reference()
   } else if @rest.starts_with("\{#") {
     @read_label()
@@ -174,6 +174,9 @@ fn Parser.read_label(edit self) {
   // The space before the label goes too, unless it's all that keeps two words apart.
   if is_at_word_end(@rest) { @text.truncate(@text.trim_end_chars(blanks).size) }
 }
+
+// In a longer run of brackets, only the last two do.
+fn opens_reference(text: Str) -> Bool { text.starts_with("[[") and not text.starts_with("[[[") }
 
 fn keyword_at(text: Str) -> Keyword? {
   Keyword.all.first_where(keyword => text.starts_with(keyword.name))

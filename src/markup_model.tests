@@ -114,7 +114,9 @@ fn model_pieces(line: Str) -> List<Piece> {
   var is_run_in = false  // whether something like a second heading has come
   while not rest.is_empty() {
     unlabeled = pieces.find_where(piece => piece is :heading(heading) and heading.label is none)
-    if rest.starts_with("\\[[") or rest.starts_with("\\\{#") {
+    if rest.starts_with("\\[[[") {
+      rest = copy_char(edit pieces, rest)
+    } else if rest.starts_with("\\[[") or rest.starts_with("\\\{#") {
       pieces.push(:text(rest[1..3]))
       rest = rest[3..]
     } else if rest.starts_with("\\#") {
