@@ -140,6 +140,41 @@ test "a reference that touches a digit leaves a marker, and the run fails" with 
   })
 }
 
+test "so does one with only a control character in between" with scenarios {
+  with_tool(() => {
+    joined = "[!!! JOINED NUMBERS !!!]"
+    input =
+      "# Pris \{#pris}\nSe [[pris]]\u{1f}5.\nÅr 2027\u{7f}[[pris]] och [[pris]]\u{1}[[pris]].\n"
+    stdout = """
+      1 Pris
+      Se punkt 1{joined}\u{1f}5.
+      År 2027\u{7f}{joined}punkt 1 och punkt 1\u{1}{joined}punkt 1.
+
+      """
+    expect run_command("-w w.csv", input: input) == result_with_joins(stdout, [2, 3, 3])
+  })
+}
+
+test "a control character is copied, and may indent a heading" with scenarios {
+  with_tool(() => {
+    input = """
+      # Pris \{#pris}
+      Ersätt\u{1f}ning enligt [[pris]]\t5 dagar.
+      \u{1a}# Tvist \{#tvist}
+      Se [[tvist]]\u{1f} ovan.
+
+      """
+    stdout = """
+      1 Pris
+      Ersätt\u{1f}ning enligt punkt 1\t5 dagar.
+      \u{1a}2 Tvist
+      Se punkt 2\u{1f} ovan.
+
+      """
+    expect run_command("-w w.csv", input: input) == CommandResult { stdout }
+  })
+}
+
 const misplaced = "[!!! MISPLACED HEADING !!!]"
 
 fn misplaced_on(line: Int) -> Text {
