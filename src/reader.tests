@@ -1,6 +1,7 @@
 // Reads the output as a person would, who sees only the finished text and not where one part of it
 // ends and the next begins. The claims are about one part at a time, so they don't cover this.
 
+import unicode
 import ./filter { Filter }
 import ./samples { english, swedish, table_text }
 import ./wording { Wording }
@@ -122,6 +123,47 @@ test "a table is accepted just if its words leave each number as it is" {
 fn is_accepted(table: Str) -> Bool {
   _ = Wording.parse(table, "sv") catch _ { return false }
   true
+}
+
+// Every control character that isn't whitespace, and all that Unicode says isn't normally drawn.
+fn hidden_chars() -> List<Char> {
+  var all = List<Char>()
+  for code in 0..=0x10ffff {
+    c = Char.of(u32(code)) else continue
+    is_control = unicode.category(c) is :control and not c.is_space()
+    if is_control or unicode.is_default_ignorable(c) { all.push(c) }
+  }
+
+  all
+}
+
+// Whether a reader sees the same, and the run ends the same way, with the character at each "|".
+fn changes_nothing(c: Char, line: Str, wording: Wording) -> Bool {
+  output = printed([line.replace("|", "{c}")] + headings, wording)
+  Printed { ..output, text: output.text.replace("{c}", "") }
+      == printed([line.replace("|", "")] + headings, wording)
+    and output.text.count("{c}") == line.count("|")
+}
+
+test "no character that can't be seen keeps numbers apart, or a heading from its number" {
+  wording = swedish()
+  line = each("[[b]]|5", "[[b]]|.|5", "5|[[b]]", "5|.|[[b]]", "[[a]]|[[b]]", "| |# A", "A\r|#5")
+  for c in hidden_chars() {
+    expect (line, c, changes_nothing(c, line, wording)) == (line, c, true)
+  }
+}
+
+test "nor does one in a table" {
+  cell = each("\{first}|\{last}", "5|\{first}–\{last}", "\{first}–\{last}|.|5")
+  for c in hidden_chars() {
+    table = table_text().replace("\{first}–\{last}", cell.replace("|", "{c}"))
+    expect (cell, c, is_accepted(table)) == (cell, c, false)
+  }
+}
+
+test "whitespace does keep numbers apart, even if it's a control character" {
+  space = each("\t", "\u{b}", "\u{c}", "\r", "\u{85}")
+  expect not printed(["5{space}[[a]]{space}[[b]]{space}5\n"] + headings, swedish()).has_mistake
 }
 
 // One of the files that a contract is assembled from.
