@@ -27,7 +27,7 @@ None.
 - A letter or a colon may touch a reference, as in `[[pris]]a` or `[[pris]]:2`, and isn't checked.
 - A range that's written by hand is the author's own text, and isn't checked.
 - What only resembles markup, such as `[pris]]` or `[ [pris]]`, is plain text.
-- A contract must be UTF-8, and UTF-16 isn't looked for. A UTF-16 file that has only ASCII and no byte order mark may pass with nothing numbered.
+- A contract must be UTF-8, and UTF-16 isn't looked for. A UTF-16 file that has only ASCII and no byte order mark is read as text with a U+0000 beside each character, so its headings are mistakes.
 - A subclause that's cited along with its parent is still listed, and interrupts a range: "1, 2, 2.1 och 3".
 - An omitted clause can only be known at the end of the input, so all that follows a reference to it waits until then.
 - In a list, the clauses that exist are cited as usual, and a marker follows for each label that's missing.
@@ -48,7 +48,7 @@ None.
 - A letter that's typed by hand is the author's own text, and isn't checked.
 - A heading may be indented, also by characters that can't be seen, such as a zero-width space. Any other line that starts with `#` is a mistake, so that a mistyped heading can't go unnumbered.
 - Only the backslash straight before a run of `#` is dropped, so `\\#` prints `\#`.
-- A character that can't be seen doesn't keep a reference apart from a digit.
+- A character that can't be seen is one of Unicode's default ignorables, or a control character that isn't whitespace. It doesn't keep a reference or a placeholder apart from a digit, or from another one.
 - The spaces and tabs before a label are removed with it, unless text follows the label directly.
 - Labels match whether å, ä and ö are stored as one character or two.
 - A line ends at LF or CR LF. An unescaped run of `#` after any other line break, such as a lone CR, U+2028 or a page break that follows text, is a misplaced heading, whatever follows it.

@@ -54,7 +54,7 @@ A list may mix items with clauses and appendices, and 1 (b) comes before 1.1. Th
 
 A range that you write by hand, such as `[[a]]–[[c]]` or `[[a]]–3`, is your own text and isn't checked. It takes in whichever clauses come to stand between its ends, and a typed number doesn't follow a renumbering. Write `[[a, b, c]]` instead, with every clause that you mean.
 
-A reference can't touch a digit or another reference, even across a full stop, since `[[pris]]5` could read "punkt 15". Put a space between them, or write a footnote's number as `⁵`.
+A reference can't touch a digit or another reference, even across a full stop, since `[[pris]]5` could read "punkt 15". A character that can't be seen, such as a zero-width space, a soft hyphen or a control character that isn't whitespace, doesn't keep them apart. Put a space between them, or write a footnote's number as `⁵`.
 
 A reference to an omitted clause becomes `[!!! MISSING CLAUSE: label !!!]`. A repeated label, a skipped level, a misplaced heading, joined numbers, broken markup and text that isn't UTF-8 get similar markers. Each is reported on standard error with its line, the rest of the contract still comes out, and the run fails.
 
@@ -99,7 +99,7 @@ Only tested:
 - **That a joined file's heading or item is numbered or fails the run,** and that any `#` can be escaped. Contracts are assembled from files that end in odd ways, and the tests read the finished text.
 - **That no square brackets around a reference hide it.** The tests draw brackets and backslashes on both sides, and look for its number or its marker in the finished text.
 - **That a space after `#` never makes a clause of an appendix or an item.** The tests draw the whitespace, and read the finished text.
-- **That a number never runs into the one beside it,** in a contract or in a table. The proofs only say that its digits are there. The tests read the numbers out of the finished text.
+- **That a number never runs into the one beside it,** in a contract or in a table. The proofs only say that its digits are there. The tests read the numbers out of the finished text, and try every character that can't be seen between them.
 - **Reading the options, opening the right input, splitting it into lines, and flushing the output,** on a simulated machine and on real pipes.
 - **Reading the table,** choosing its column, what it takes for the row `item`, and which placeholder gets which value. The output after every line is compared with a second model's, in Swedish and English. What a table's words mean isn't checked at all.
 - **That a run does finish,** unless the options or the table are wrong, or reading or writing fails. The proofs don't rule out exit code 2 or a panic. Indexes and arithmetic that aren't proved safe are checked as it runs. The tests include failing reads and writes, 300,000 clauses, and 600,000 items and subitems.

@@ -1,6 +1,7 @@
 // Splits a line of a contract into its heading, its references and its plain text.
 
 import unicode
+import ./hidden
 import ./mistakes { Mistake }
 import ./outline { Level }
 import ./seams
@@ -196,7 +197,7 @@ fn enclosed(text: Str, delimiters: AsciiSet, close: Str) -> Str? {
 
 // Besides spaces, that's a byte order mark, which each joined file may bring, or a zero-width space
 // or the like in pasted text.
-fn is_unseen(c: Char) -> Bool { c.is_space() or unicode.is_default_ignorable(c) }
+fn is_unseen(c: Char) -> Bool { c.is_space() or hidden.is_hidden(c) }
 
 fn is_shown_as_line_break(c: Char) -> Bool {
   c is '\r' | '\u{b}' | '\u{c}' | '\u{85}' | '\u{2028}' | '\u{2029}'

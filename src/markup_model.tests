@@ -33,13 +33,15 @@ const fragments: List<Text> = [
   "#item",
   "#subitem",
   "item",
+  "\u{1f}",
 ]
 
-type Fragment = Int where 0 <= it < 28
+type Fragment = Int where 0 <= it < 29
 
 // These know only the characters that the fragments have.
 fn is_space(c: Char) -> Bool { c is ' ' | '\t' | '\r' | '\n' | '\u{c}' | '\u{a0}' }
-fn is_unseen(c: Char) -> Bool { is_space(c) or c is '\u{feff}' | '\u{200b}' }
+fn is_hidden(c: Char) -> Bool { c is '\u{feff}' | '\u{200b}' | '\u{1f}' }
+fn is_unseen(c: Char) -> Bool { is_space(c) or is_hidden(c) }
 fn is_in_label(c: Char) -> Bool { c is 'a'..='z' | 'å' | '5' | '.' }
 
 fn text_of(chars: [Char]) -> Text { chars.map(c => "{c}").join("") }
@@ -172,7 +174,7 @@ fn with_joins_marked(pieces: [Piece]) -> List<Piece> {
     :reference(_) => "r"
     :text("5") => "5"
     :text(".") => "."
-    :text("\u{feff}" | "\u{200b}") => ""
+    :text("\u{feff}" | "\u{200b}" | "\u{1f}") => ""
     else => " "
   })
 

@@ -1,16 +1,14 @@
 // Says whether text would be read as part of a number beside it, as "5" or ".2" would after "1".
 
-import unicode
+import ./hidden
 
 pub fn joins_number_before(text: Str) -> Bool {
-  trim_invisible(trim_invisible(text).trim_prefix(".")).get(0) is some('0'..='9')
+  hidden.trim(hidden.trim(text).trim_prefix(".")).get(0) is some('0'..='9')
 }
 
 pub fn joins_number_after(text: Str) -> Bool {
-  trim_invisible(trim_invisible(text).trim_suffix(".")).bytes.last() is some('0'..='9')
+  hidden.trim(hidden.trim(text).trim_suffix(".")).bytes.last() is some('0'..='9')
 }
 
 // Whether two numbers would be read as one, with just this text between them.
-pub fn joins_both(text: Str) -> Bool { trim_invisible(text) is "" | "." }
-
-fn trim_invisible(text: Str) -> Str { unicode.trim_where(text, unicode.is_default_ignorable) }
+pub fn joins_both(text: Str) -> Bool { hidden.trim(text) is "" | "." }
