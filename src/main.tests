@@ -175,6 +175,34 @@ test "a control character is copied, and may indent a heading" with scenarios {
   })
 }
 
+fn split_on(line: Int, opening: Str) -> Text {
+  "clauses: line {line}: a hidden character splits this {opening}: delete it, or type the {opening} again\n"
+}
+
+test "a hidden character in [[ or \{# leaves a marker, and the run fails" with scenarios {
+  with_tool(() => {
+    input = "# Pris \{\u{200b}#pris}\nSe [\u{200b}[vite]] och [\u{ad}\u{1f}[vite]].\n# Tvist\n"
+    stdout = """
+      1 Pris [!!! BAD LABEL !!!]\{\u{200b}#pris}
+      Se [!!! BAD REFERENCE !!!][\u{200b}[vite]] och [!!! BAD REFERENCE !!!][\u{ad}\u{1f}[vite]].
+      2 Tvist
+
+      """
+    stderr = split_on(1, "\{#") + split_on(2, "[[").repeat(2)
+    expect run_command("-w w.csv", input: input) == CommandResult { exit_code: 1, stdout, stderr }
+  })
+}
+
+test "so it does inside escaped brackets, where it could pass for an escape" with scenarios {
+  with_tool(() => {
+    expect run_command("-w w.csv", input: "Se \\[[\u{200b}[vite]]\\].\n") == CommandResult {
+      exit_code: 1,
+      stdout: "Se \\[[!!! BAD REFERENCE !!!][\u{200b}[vite]]\\].\n",
+      stderr: split_on(1, "[["),
+    }
+  })
+}
+
 const misplaced = "[!!! MISPLACED HEADING !!!]"
 
 fn misplaced_on(line: Int) -> Text {
