@@ -438,6 +438,65 @@ test "so it is after every short run of brackets" {
   }
 }
 
+// What a heading's line may have, for a character that can't be seen to be pasted into.
+table Markup   | written: Str {
+  reference    | "[[a]]"
+  omitted      | "[[vite]]"
+  label        | "\{#x}"
+  open         | "["
+  escaped_open | "\\["
+  brace        | "\{"
+  digit        | "5"
+  full_stop    | "."
+  space        | " "
+}
+
+// A hidden character may keep a label from taking the space before it, so spaces are left out.
+fn as_seen(line: Str, wording: Wording) -> Printed {
+  output = printed(["# A {line}\n"] + headings, wording)
+  Printed { ..output, text: output.text.replace("\u{200b}", "").replace(" ", "") }
+}
+
+fn expect_read_as_seen(markup: [Markup], wording: Wording) {
+  line = markup.map(part => part.written).join("")
+  meant = as_seen(line, wording)
+
+  // A backslash only escapes what comes straight after it.
+  places = List.filled_by(line.size + 1, at => at).filter(at => not line[..at].ends_with("\\"))
+  for first in places {
+    for second in places.filter(at => first <= at <= first + 3) {
+      pasted = "{line[..first]}\u{200b}{line[first..second]}\u{200b}{line[second..]}"
+      output = as_seen(pasted, wording)
+      if not output.has_mistake { expect (pasted, output) == (pasted, meant) }
+    }
+  }
+}
+
+test "wherever hidden characters stand, a line reads as it looks or the run fails" (
+  markup: List<Markup>,
+) {
+  // A long line nearly always has a mistake somewhere, so each stretch is tried by itself.
+  wording = swedish()
+  for at in 0..markup.size { expect_read_as_seen(markup[at..].first_items(5), wording) }
+}
+
+test "so does every short line" {
+  wording = swedish()
+  for a in Markup.all {
+    for b in Markup.all {
+      for c in Markup.all { expect_read_as_seen([a, b, c], wording) }
+    }
+  }
+}
+
+test "no character that can't be seen hides a reference or a label" {
+  wording = swedish()
+  line = each("[|[vite]]", "\\[[|[vite]]\\]", "# A \{|#x}", "[[vite|]]", "[[vite]|]")
+  for c in hidden_chars() {
+    expect (line, c, printed([line.replace("|", "{c}")], wording).has_mistake) == (line, c, true)
+  }
+}
+
 type Name = a | b | c | d | e | f | omitted | also_omitted
 type Names = List<Name> where it.size > 0
 
