@@ -19,6 +19,7 @@ None.
 10. Each of these rules for clauses and headings holds for items and subitems too.
 11. Without `--short`, no reference leaves out what it shares with the place where it stands.
 12. `--short` changes only the words of references. The markers and the exit code are the same.
+13. A character that can't be seen never lets a reference, a label or joined numbers pass unnoticed.
 
 ## Other rules
 - Citing a clause cites its subclauses, so 2, 3 and 4 become "2–4" even if there is a 3.1. It doesn't work the other way: 3.1 never stands in for 3.
@@ -49,6 +50,8 @@ None.
 - A heading may be indented, also by characters that can't be seen, such as a zero-width space. Any other line that starts with `#` is a mistake, so that a mistyped heading can't go unnumbered.
 - Only the backslash straight before a run of `#` is dropped, so `\\#` prints `\#`.
 - A character that can't be seen is one of Unicode's default ignorables, or a control character that isn't whitespace. It doesn't keep a reference or a placeholder apart from a digit, or from another one.
+- Such a character doesn't end a run of `[`. If it's between the run's last two, the marker goes before those, even in what would otherwise be the escape `\[[`. Anywhere earlier in the run, it's plain text.
+- A split `[[` or `{#` can't be escaped: a backslash before it is plain text. Nor does a backslash escape anything across such a character.
 - The spaces and tabs before a label are removed with it, unless text follows the label directly.
 - Labels match whether å, ä and ö are stored as one character or two.
 - A line ends at LF or CR LF. An unescaped run of `#` after any other line break, such as a lone CR, U+2028 or a page break that follows text, is a misplaced heading, whatever follows it.

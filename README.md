@@ -36,6 +36,8 @@ A label is made of letters, digits and `-_.:`, and case matters. Headings and it
 
 In a run of three or more `[`, the last two open the reference, and a backslash before that run is plain text. So Markdown's `\[[[vite]]\]` prints `\[punkt 2\]`. To print three brackets, write `[\[[`.
 
+A character that can't be seen, such as a zero-width space, a soft hyphen or a control character that isn't whitespace, is copied like any other. A `[[` or `{#` that's split by one gets `[!!! BAD REFERENCE !!!]` or `[!!! BAD LABEL !!!]`, so type it again.
+
 An item belongs to the latest clause, and a subitem to that clause's latest item. Letters restart at each heading, and run on past plain text. A reference gives the whole address, as in "punkt 1.1 (b)(ii) i bilaga 2". The ninth item and a first subitem both print (i) on their own lines, so indent your subitems.
 
 A letter that you type, at the start of a line or as in `[[pris]] (b)` or `[[pris]](b)`, is your own text and isn't checked. It stays the same when an item is left out, and the run succeeds. Write `#item` with a label, and cite that instead.
@@ -54,7 +56,7 @@ A list may mix items with clauses and appendices, and 1 (b) comes before 1.1. Th
 
 A range that you write by hand, such as `[[a]]–[[c]]` or `[[a]]–3`, is your own text and isn't checked. It takes in whichever clauses come to stand between its ends, and a typed number doesn't follow a renumbering. Write `[[a, b, c]]` instead, with every clause that you mean.
 
-A reference can't touch a digit or another reference, even across a full stop, since `[[pris]]5` could read "punkt 15". A character that can't be seen, such as a zero-width space, a soft hyphen or a control character that isn't whitespace, doesn't keep them apart. Put a space between them, or write a footnote's number as `⁵`.
+A reference can't touch a digit or another reference, even across a full stop, since `[[pris]]5` could read "punkt 15". A character that can't be seen doesn't keep them apart. Put a space between them, or write a footnote's number as `⁵`.
 
 A reference to an omitted clause becomes `[!!! MISSING CLAUSE: label !!!]`. A repeated label, a skipped level, a misplaced heading, joined numbers, broken markup and text that isn't UTF-8 get similar markers. Each is reported on standard error with its line, the rest of the contract still comes out, and the run fails.
 
@@ -89,7 +91,7 @@ These points are proved for every contract and every table that's accepted, with
 - **Lists.** A list is in the contract's order, without repeats. Clauses that are next to each other in it, with one parent and consecutive numbers, become one range if there are three or more. A range prints its two ends, and every clause that it counts through was cited. Their subclauses and items needn't be: citing 2, 3 and 4 gives "2–4" even if there is a 3.1.
 - **Words.** A reference prints the table's phrases with those numbers filled in, and nothing else but commas, a capital and its markers. No table can drop or repeat a placeholder.
 - **Mistakes.** Each reference to an omitted clause, repeated label, skipped level and piece of broken markup gets its marker, and nothing else does. A run that finishes exits with 1 if it added a marker, and otherwise with 0. So it never succeeds with a label that's cited but isn't on a heading.
-- **Nothing is lost.** A run that finishes has read until there were no more lines, parsed each one once, and written all that the parser found, once and in order. A line of UTF-8 without `#` or `[[` is passed on unchanged.
+- **Nothing is lost.** A run that finishes has read until there were no more lines, parsed each one once, and written all that the parser found, once and in order. A line of UTF-8 is passed on unchanged if it has no `#` and no `[[`, whole or split by characters that can't be seen. Which characters those are is only tested.
 - **Waiting.** Before each line is read, everything has been written, up to the first reference to a clause that hasn't come.
 
 Only tested:
@@ -98,6 +100,7 @@ Only tested:
 - **That `--short` shortens every reference that it should, and none that could be misread.** The output is compared with a plain model's. Other tests try every way to read a short reference, in clauses of 24 items with up to 11 subitems each, and have to find just one. There is a known exception in an item with 50 subitems or a clause with 243 items.
 - **That a joined file's heading or item is numbered or fails the run,** and that any `#` can be escaped. Contracts are assembled from files that end in odd ways, and the tests read the finished text.
 - **That no square brackets around a reference hide it.** The tests draw brackets and backslashes on both sides, and look for its number or its marker in the finished text.
+- **That a character that can't be seen never hides a reference or a label.** The tests paste one at each place in a line, which then has to read as it looks or fail the run. They also try every such character.
 - **That a space after `#` never makes a clause of an appendix or an item.** The tests draw the whitespace, and read the finished text.
 - **That a number never runs into the one beside it,** in a contract or in a table. The proofs only say that its digits are there. The tests read the numbers out of the finished text, and try every character that can't be seen between them.
 - **Reading the options, opening the right input, splitting it into lines, and flushing the output,** on a simulated machine and on real pipes.

@@ -10,3 +10,23 @@ pub fn is_hidden(c: Char) -> Bool {
 }
 
 pub fn trim(text: Str) -> Str { unicode.trim_where(text, is_hidden) }
+
+pub fn trim_start(text: Str) -> Str {
+  claim result == from_first_seen(text)
+
+  var rest = text
+  while rest.decode_char(0) is some((c, size)) and is_hidden(c) {
+    invariant from_first_seen(rest) == from_first_seen(text)
+
+    rest = rest[size..]
+  }
+
+  rest
+}
+
+pub spec fn from_first_seen(text: [u8]) -> [u8] {
+  decreases text.size
+
+  (c, size) = text.decode_char(0) else return text
+  if is_hidden(c) { from_first_seen(text[size..]) } else { text }
+}

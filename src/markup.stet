@@ -35,8 +35,17 @@ pub fn parse_line(bytes: [u8]) -> List<Piece> {
   parse_text(line)
 }
 
+// It has no #, and no two opening brackets that are seen side by side.
 spec fn is_plain(line: [u8]) -> Bool {
-  line.size > 0 and not line.has('#') and not line.contains("[[")
+  line.size > 0 and not line.has('#') and every at in 0..line.size {
+    if line[at] == '[' { not hidden.from_first_seen(line[at + 1..]).starts_with("[") }
+  }
+}
+
+proof fn ends_plainly(line: [u8], from: Int) {
+  require is_plain(line), 0 <= from < line.size
+
+  claim is_plain(line[from..])
 }
 
 fn parse_text(line: Str) -> List<Piece> {
@@ -50,6 +59,8 @@ fn parse_text(line: Str) -> List<Piece> {
     }
 
     parser.keep(at)
+    prove if is_plain(line) { is_plain(parser.rest) } by { ends_plainly(line, parser.text.size) }
+
     parser.read_markup()
   }
 
@@ -120,16 +131,21 @@ fn Parser.read_start(edit self) {
 }
 
 fn Parser.read_markup(edit self) {
-  if (@rest.starts_with("\\[[") and opens_reference(@rest[1..])) or @rest.starts_with("\\\{#") {
+  claim if is_plain(old @rest) {
+    @pieces == old @pieces and @text + @rest == old @text + old @rest
+  }
+
+  if (@rest.starts_with("\\[[") and reference_opening(@rest[1..]) == 2)
+      or @rest.starts_with("\\\{#") {
     @skip(1)
     @keep(2)
   } else if @rest.starts_with("\\#") {
     @skip(1)
     @keep(@rest.skip(0, "#"))
-  } else if opens_reference(@rest) {
-    @read_reference()
-  } else if @rest.starts_with("\{#") {
-    @read_label()
+  } else if reference_opening(@rest) is some(size) {
+    if size == 2 { @read_reference() } else { @reject(:split_reference, size) }
+  } else if opening(@rest, "\{", "#") is some(size) {
+    if size == 2 { @read_label() } else { @reject(:split_label, size) }
   } else if @rest.starts_with("#") {
     @read_inner_hashes()
   } else {
@@ -176,8 +192,22 @@ fn Parser.read_label(edit self) {
   if is_at_word_end(@rest) { @text.truncate(@text.trim_end_chars(blanks).size) }
 }
 
-// In a longer run of brackets, only the last two do.
-fn opens_reference(text: Str) -> Bool { text.starts_with("[[") and not text.starts_with("[[[") }
+// If the text starts with the two characters, returns their size, which is more than 2 if there are
+// hidden ones in between.
+fn opening(text: Str, first: Str, second: Str) -> Int? {
+  rest = try hidden.trim_start(try text.strip_prefix(first)).strip_prefix(second)
+  text.size - rest.size
+}
+
+// Only the last two brackets of a run open a reference, and hidden characters don't end the run.
+fn reference_opening(text: Str) -> Int? {
+  claim if result is not none {
+    text.starts_with("[") and hidden.from_first_seen(text[1..]).starts_with("[")
+  }
+
+  size = try opening(text, "[", "[")
+  if hidden.trim_start(text[size..]).starts_with("[") { none } else { size }
+}
 
 fn keyword_at(text: Str) -> Keyword? {
   Keyword.all.first_where(keyword => text.starts_with(keyword.name))

@@ -75,6 +75,26 @@ test "markup that can't be read is marked and kept" {
   expect parse_line("[[a [[b]]") == [:mistake(:bad_reference), :text("[[a "), reference(["b"])]
 }
 
+test "an opening that hidden characters split gets one marker, straight before it" {
+  (split, z) = (Piece.mistake(:split_reference), each("\u{200b}", "\u{ad}\u{0}"))
+  expect parse_line("[{z}[a]]") == [split, :text("[{z}[a]]")]
+  expect parse_line("\\[{z}[a]]") == [:text("\\"), split, :text("[{z}[a]]")]
+  expect parse_line("a\{{z}# b}") == [:text("a"), :mistake(:split_label), :text("\{{z}# b}")]
+  for before in ["[", "[{z}", "\\["] {
+    expect parse_line("{before}[{z}[a]]") == [:text(before), split, :text("[{z}[a]]")]
+  }
+}
+
+test "a whole reference may follow brackets and hidden characters" {
+  before = each("[\u{200b}", "[[\u{200b}", "[\u{200b}[", "\\\u{200b}")
+  expect parse_line("{before}[[a]]") == [:text(before), reference(["a"])]
+}
+
+test "brackets that a reader can see are apart are plain text" {
+  line = each("[ [a]]", "[a]]", "[\u{200b} [a]]", "[\t[a]]", "[\u{85}[a]]", "\{ #a}")
+  expect parse_line(line) == [:text(line)]
+}
+
 test "a label has to be a heading's only one" {
   expect parse_line("Slut.# B \{#b}")
     == [:text("Slut."), misplaced, :text("# B "), :mistake(:misplaced_label), :text("\{#b}")]

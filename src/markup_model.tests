@@ -34,9 +34,10 @@ const fragments: List<Text> = [
   "#subitem",
   "item",
   "\u{1f}",
+  "\{\u{200b}",
 ]
 
-type Fragment = Int where 0 <= it < 29
+type Fragment = Int where 0 <= it < 30
 
 // These know only the characters that the fragments have.
 fn is_space(c: Char) -> Bool { c is ' ' | '\t' | '\r' | '\n' | '\u{c}' | '\u{a0}' }
@@ -45,6 +46,7 @@ fn is_unseen(c: Char) -> Bool { is_space(c) or is_hidden(c) }
 fn is_in_label(c: Char) -> Bool { c is 'a'..='z' | 'å' | '5' | '.' }
 
 fn text_of(chars: [Char]) -> Text { chars.map(c => "{c}").join("") }
+fn seen(text: Str) -> Text { text_of(text.char_list().filter(c => not is_hidden(c))) }
 fn ends_word(rest: Str) -> Bool { rest.char_list().first_items(1).all(is_space) }
 
 fn trimmed(text: Str) -> Text {
@@ -116,7 +118,7 @@ fn model_pieces(line: Str) -> List<Piece> {
   var is_run_in = false  // whether something like a second heading has come
   while not rest.is_empty() {
     unlabeled = pieces.find_where(piece => piece is :heading(heading) and heading.label is none)
-    if rest.starts_with("\\[[[") {
+    if rest.starts_with("\\") and seen(rest).starts_with("\\[[[") {
       rest = copy_char(edit pieces, rest)
     } else if rest.starts_with("\\[[") or rest.starts_with("\\\{#") {
       pieces.push(:text(rest[1..3]))
@@ -132,8 +134,10 @@ fn model_pieces(line: Str) -> List<Piece> {
       while ends_word(after) and pieces.last() is some(:text(" " | "\t")) { _ = pieces.pop() }
       rest = after
     } else if mistake_at(rest) is some(mistake) {
-      pieces.extend([:mistake(mistake), :text(rest[..2])])
-      rest = rest[2..]
+      pieces.push(:mistake(mistake))
+      rest = copy_char(edit pieces, rest)
+      while is_hidden(rest.char_list()[0]) { rest = copy_char(edit pieces, rest) }
+      rest = copy_char(edit pieces, rest)
     } else if rest.starts_with("#") {
       if looks_like_heading(rest) or ends_with_break(pieces) {
         pieces.push(:mistake(:misplaced_heading))
@@ -193,9 +197,13 @@ fn with_joins_marked(pieces: [Piece]) -> List<Piece> {
 }
 
 fn mistake_at(text: Str) -> Mistake? {
-  if text.starts_with("[[") and not text.starts_with("[[[") { return :bad_reference }
+  if text.starts_with("[") and seen(text).starts_with("[[") and not seen(text).starts_with("[[[") {
+    return if text.starts_with("[[") { :bad_reference } else { :split_reference }
+  }
+
   if label_at(text) is not none { return :misplaced_label }
-  if text.starts_with("\{#") { :bad_label } else { none }
+  if text.starts_with("\{#") { return :bad_label }
+  if text.starts_with("\{") and seen(text).starts_with("\{#") { :split_label } else { none }
 }
 
 fn plain_text(pieces: [Piece]) -> Text {

@@ -8,8 +8,10 @@ pub type Mistake =
   | spaced_keyword
   | misplaced_heading
   | bad_label
+  | split_label
   | misplaced_label
   | bad_reference
+  | split_reference
   | joined_numbers
   | not_utf8
 
@@ -24,9 +26,9 @@ pub fn Mistake.marker(self) -> Text {
     :skipped_level => "[!!! SKIPPED LEVEL !!!]"
     :bad_heading | :spaced_keyword => "[!!! BAD HEADING !!!]"
     :misplaced_heading => "[!!! MISPLACED HEADING !!!]"
-    :bad_label => "[!!! BAD LABEL !!!]"
+    :bad_label | :split_label => "[!!! BAD LABEL !!!]"
     :misplaced_label => "[!!! MISPLACED LABEL !!!]"
-    :bad_reference => "[!!! BAD REFERENCE !!!]"
+    :bad_reference | :split_reference => "[!!! BAD REFERENCE !!!]"
     :joined_numbers => "[!!! JOINED NUMBERS !!!]"
     :not_utf8 => "[!!! NOT UTF-8 !!!]"
   }
@@ -41,8 +43,10 @@ pub fn Mistake.explanation(self) -> Text {
     :spaced_keyword => "a space between # and appendix, item or subitem: write #appendix (or #item, #subitem), or start the title with a capital"
     :misplaced_heading => "a # in the middle of a line: start a new line (LF or CR LF) for a heading, or write \\# for plain text"
     :bad_label => "expected a label such as \{#fees}"
+    :split_label => "a hidden character splits this \{#: delete it, or type the \{# again"
     :misplaced_label => "a heading has only one label, on its line and before any other #"
     :bad_reference => "expected a reference such as [[fees]] or [[fees, term]], on one line"
+    :split_reference => "a hidden character splits this [[: delete it, or type the [[ again"
     :joined_numbers => "expected a space between a reference and a number or another reference"
     :not_utf8 => "the line isn't UTF-8"
   }
