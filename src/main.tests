@@ -367,6 +367,38 @@ test "an English reference has no space before its brackets" with scenarios {
   })
 }
 
+test "a comma sets a whole appendix apart from another one's clause" with scenarios {
+  with_tool(() => {
+    input = """
+      See [[rates, sla]].
+      # Fees
+      #appendix Prices
+      # Rates \{#rates}
+      #appendix Service levels \{#sla}
+      # Uptime
+
+      """
+    stdout = """
+      See clause 1 of Appendix 1, and Appendix 2.
+      1 Fees
+      Appendix 1 Prices
+      1 Rates
+      Appendix 2 Service levels
+      1 Uptime
+
+      """
+    expect run_command("-w w.csv -l en", input: input) == CommandResult { stdout }
+
+    // The comma comes from the table, so one without it reads as it's written.
+    write_file(
+      "own.csv",
+      table_text().replace("\"\{others}, and \{last}\"", "\{others} and \{last}"),
+    )
+    expect run_command("-w own.csv -l en", input: input)
+      == CommandResult { stdout: stdout.replace("1, and", "1 and") }
+  })
+}
+
 test "a list may mix items and clauses" with scenarios {
   with_tool(() => {
     input = """
