@@ -507,6 +507,45 @@ test "citing labels again in a list changes nothing" (names: Names, picks: List<
     == printed(["[[{once}]]\n"] + headings, swedish())
 }
 
+// What a reader may take a reference to name, such as "2" for an appendix and "2:1" for its clause.
+// The main agreement is 0. They carry "clause 1 of" on until a comma, "samt" or a new clause ends
+// it.
+fn parts_named_by(reference: Str) -> List<Text> {
+  var named = List<Text>(), clauses = List<Int>(), is_at_clauses = false
+  for word in reference.replace("huvudavtalet", "0").replace("main agreement", "0").words() {
+    if word is "punkt" | "punkterna" | "clause" | "clauses" | "samt" { clauses.clear() }
+    if word is "punkt" | "punkterna" | "clause" | "clauses" { is_at_clauses = true }
+    if word is "i" | "of" { is_at_clauses = false }
+    ends = numbers_in(word).filter_map(number => number.to_int())
+    (some(first), some(last)) = (ends.first(), ends.last()) else continue
+    for number in first..=last {
+      if is_at_clauses {
+        clauses.push(number)
+      } else if clauses.is_empty() {
+        named.push("{number}")
+      } else {
+        named.append(clauses.map(clause => "{number}:{clause}"))
+      }
+    }
+
+    if word.ends_with(",") and not is_at_clauses { clauses.clear() }
+  }
+
+  named
+}
+
+test "a reader can tell a whole appendix from its clause, in every list" {
+  wording = each(swedish(), english())
+  all = "0:1 0:2 0:3 1 1:1 1:2 2 2:1 2:2 3 3:1 4".words().map(word => "{word}")
+  lines = all.map(part => "{if part.has(':') { "#" } else { "#appendix" }} \{#{part}}\n")
+  var lists: List<List<Text>> = [[]]
+  for part in all { lists += lists.map(cited => cited + [part]) }
+  for cited in lists[1..] {
+    reference = printed(lines + ["[[{cited.join(", ")}]]"], wording).text.lines()[all.size]
+    expect (reference, parts_named_by(reference)) == (reference, cited)
+  }
+}
+
 const letters = "a b c d e f g h i j k l m n o p q r s t u v w x"
 const numerals = "i ii iii iv v"
 
