@@ -75,7 +75,7 @@ Any other reference is given in full, all of it. A parent clause or a subclause 
 
 ## The wording table
 
-[wording.csv](wording.csv) has a row for each phrase and a column for each language. `--language` picks the column, and is `sv` by default. Change the words as you like, or add a column, but keep every row and each of its `{placeholders}`. Like a reference, a placeholder can't touch a digit or another placeholder. Semicolons may separate the cells, as in a Swedish Excel. `last_number` ends a list of numbers, and `last_group` a list that spans several parts of the contract.
+[wording.csv](wording.csv) has a row for each phrase and a column for each language. `--language` picks the column, and is `sv` by default. Change the words as you like, or add a column, but keep every row and each of its `{placeholders}`. Like a reference, a placeholder can't touch a digit or another placeholder. Semicolons may separate the cells, as in a Swedish Excel. `last_number` ends a list of numbers, and `last_group` a list that spans several parts of the contract. In English it has a comma, as in "clause 1 of Appendix 1, and Appendix 2", which could otherwise be read as clause 1 of each. Put quotes around a cell that has the separator in it.
 
 The row `item` joins a clause's number to all the brackets of an address. It has `{number}` and then `{item}`, in that order, and these two may touch, even across a full stop. It's the only row that may be left out, and is then `{number} {item}`. A short reference doesn't use it.
 
@@ -97,6 +97,7 @@ These points are proved for every contract and every table that's accepted, with
 Only tested:
 - **Parsing a line that has markup,** so that its text survives, its label is hidden and goes to the right heading, and no reference is overlooked. Random jumbles of markup, and every jumble of three fragments, are compared with a plain model.
 - **That a reader can tell which items a list names,** and never takes the item (i) for a subitem. With the supplied table, the tests read the addresses back out of the finished reference.
+- **That a reader can tell a whole appendix from its clause.** With the supplied table, the tests read back every list from a contract with four appendices.
 - **That `--short` shortens every reference that it should, and none that could be misread.** The output is compared with a plain model's. Other tests try every way to read a short reference, in clauses of 24 items with up to 11 subitems each, and have to find just one. There is a known exception in an item with 50 subitems or a clause with 243 items.
 - **That a joined file's heading or item is numbered or fails the run,** and that any `#` can be escaped. Contracts are assembled from files that end in odd ways, and the tests read the finished text.
 - **That no square brackets around a reference hide it.** The tests draw brackets and backslashes on both sides, and look for its number or its marker in the finished text.

@@ -8,5 +8,5 @@ in_main,{clauses} i huvudavtalet,{clauses} of the main agreement
 in_appendix,{clauses} i bilaga {number},{clauses} of Appendix {number}
 range,{first}–{last},{first}–{last}
 last_number,{others} och {last},{others} and {last}
-last_group,{others} samt {last},{others} and {last}
+last_group,{others} samt {last},"{others}, and {last}"
 item,{number} {item},{number}{item}

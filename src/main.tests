@@ -26,7 +26,7 @@ test "a contract comes from a file or standard input, in either language" with s
     expect run_command("-w w.csv", input: contract) == swedish
     expect run_command("-w w.csv -", input: contract) == swedish
     expect run_command("--wording w.csv --language en in") == CommandResult {
-      stdout: "1 Pris\nSe clause 1 of the main agreement and clause 1 of Appendix 1.\nAppendix 1 Lista\n1 Varor\n",
+      stdout: "1 Pris\nSe clause 1 of the main agreement, and clause 1 of Appendix 1.\nAppendix 1 Lista\n1 Varor\n",
     }
   })
 }
@@ -352,7 +352,7 @@ test "an English reference has no space before its brackets" with scenarios {
     stdout = """
       1 Fees
       (a) Fixed
-      See clauses 1(a)(i)–(iii) of Appendix 1 and clause 1(a) of the main agreement, Appendix 1 and clauses 1(a)(ii) and 1(b) of Appendix 1.
+      See clauses 1(a)(i)–(iii) of Appendix 1 and clause 1(a) of the main agreement, Appendix 1, and clauses 1(a)(ii) and 1(b) of Appendix 1.
       Appendix 1 Prices
       1 Rates
       (a) Hourly

@@ -200,11 +200,11 @@ fn entries_of(lines: [Line], language: Language) -> List<Entry> {
   entries
 }
 
-fn joined(items: [Text], word: Str) -> Text {
+fn joined(items: [Text], before_last: Str) -> Text {
   var text = ""
   for at, item in items {
     if at > 0 {
-      text.add(if at == items.size - 1 { " {word} " } else { ", " })
+      text.add(if at == items.size - 1 { before_last } else { ", " })
     }
 
     text.add(item)
@@ -235,7 +235,7 @@ fn numbers_of(group: [Entry], language: Language) -> Text {
     at += size
   }
 
-  joined(items, if language is :sv { "och" } else { "and" })
+  joined(items, if language is :sv { " och " } else { " and " })
 }
 
 fn group_text(group: [Entry], is_bare: Bool, language: Language) -> Text {
@@ -334,7 +334,7 @@ fn reference_text(
 
   var words = List<Text>()
   if not cited.is_empty() {
-    text = joined(groups, if language is :sv { "samt" } else { "and" })
+    text = joined(groups, if language is :sv { " samt " } else { ", and " })
     words.push(if cite.is_capitalized { text[..1].upper_ascii() + text[1..] } else { text })
   }
 

@@ -58,6 +58,6 @@ test "any other shows its whole address" {
 test "a reference can start a sentence" {
   citation = Citation { runs: shorten([[0, 1], [1, 2]]), is_capitalized: true }
   expect citation_text(citation, english())
-    == "Clause 1 of the main agreement and clause 2 of Appendix 1"
+    == "Clause 1 of the main agreement, and clause 2 of Appendix 1"
   expect capitalized("överenskommelse") == "Överenskommelse"
 }

@@ -22,6 +22,11 @@ test "a table may be saved by a Swedish Excel" {
   expect Wording.parse(table, "en").fill(:clause, ["4"]) == "clause 4"
 }
 
+test "a comma in its words needs no quotes there" {
+  table = edited(",", ";").replace("\"\{others}; and \{last}\"", "\{others}, and \{last}")
+  expect Wording.parse(table, "en").fill(:last_group, ["a", "b"]) == "a, and b"
+}
+
 test "a phrase can't lose, repeat or invent a number" {
   cell = each("", "punkt", "\{number} \{number}", "\{number} \{x}", "\{number", "\{number}}")
   expect refusal(edited("punkt \{number}", cell))
