@@ -32,6 +32,19 @@ code=0
 [ "$code" = 1 ]
 [ "$(wc -l < err)" -eq 100001 ]
 
+# One long run of brackets with a hidden character after each, and a million of those in one [[.
+awk 'BEGIN {
+  for (n = 0; n < 1000000; n++) printf "[\037"
+  printf "a \\[["
+  for (n = 0; n < 1000000; n++) printf "\037"
+  printf "[b]]"
+}' > in
+code=0
+"$PROGRAM" -w "$table" in > out 2> err || code=$?
+[ "$code" = 1 ]
+[ "$(grep -c 'hidden character' err)" -eq 2 ]
+[ "$(wc -l < err)" -eq 2 ]
+
 # The first line cites 300,000 items, and as many subitems of the last one.
 awk 'BEGIN {
   printf "[[k1"; for (n = 2; n <= 600000; n++) printf ", k%d", n; print "]]\n# Rubrik"
