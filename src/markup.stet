@@ -42,12 +42,6 @@ spec fn is_plain(line: [u8]) -> Bool {
   }
 }
 
-proof fn ends_plainly(line: [u8], from: Int) {
-  require is_plain(line), 0 <= from < line.size
-
-  claim is_plain(line[from..])
-}
-
 fn parse_text(line: Str) -> List<Piece> {
   claim if is_plain(line) { result is [:text(text)] and text == line }
 
@@ -59,7 +53,7 @@ fn parse_text(line: Str) -> List<Piece> {
     }
 
     parser.keep(at)
-    prove if is_plain(line) { is_plain(parser.rest) } by { ends_plainly(line, parser.text.size) }
+    prove if is_plain(line) { is_plain(parser.rest) }
 
     parser.read_markup()
   }
