@@ -203,6 +203,16 @@ test "so it does inside escaped brackets, where it could pass for an escape" wit
   })
 }
 
+test "a hidden character can't give a joined heading's label to the one before it" with scenarios {
+  with_tool(() => {
+    expect run_command("-w w.csv", input: "# Pris#\u{200b} Vite \{#vite}\n") == CommandResult {
+      exit_code: 1,
+      stdout: "1 Pris#\u{200b} Vite [!!! MISPLACED LABEL !!!]\{#vite}\n",
+      stderr: "clauses: line 1: a heading has only one label, on its line and before any other #\n",
+    }
+  })
+}
+
 const misplaced = "[!!! MISPLACED HEADING !!!]"
 
 fn misplaced_on(line: Int) -> Text {
