@@ -497,6 +497,19 @@ test "no character that can't be seen hides a reference or a label" {
   }
 }
 
+test "wherever they stand in a joined heading, its label never goes to another" {
+  wording = swedish()
+  start = each("#", "###", "#appendix", "#item", "#subitem")
+  (heading, pasted) = ("{start} B \{#b}", each("\u{200b}", "\u{ad}\u{1f}"))
+  for first in 0..=heading.size {
+    for second in first..=heading.size {
+      line = "# A{heading[..first]}{pasted}{heading[first..second]}{pasted}{heading[second..]}\n"
+      output = printed([line, "[[b]]"], wording)
+      expect (line, output.text.ends_with("\n[!!! MISSING CLAUSE: b !!!]")) == (line, true)
+    }
+  }
+}
+
 type Name = a | b | c | d | e | f | omitted | also_omitted
 type Names = List<Name> where it.size > 0
 
