@@ -52,6 +52,7 @@ None.
 - A character that can't be seen is one of Unicode's default ignorables, or a control character that isn't whitespace. It doesn't keep a reference or a placeholder apart from a digit, or from another one.
 - Such a character doesn't end a run of `[`. If it's between the run's last two, the marker goes before those, even in what would otherwise be the escape `\[[`. Anywhere earlier in the run, it's plain text.
 - A split `[[` or `{#` can't be escaped: a backslash before it is plain text. Nor does a backslash escape anything across such a character.
+- If only such characters keep a run of `#` in the middle of a line from being a misplaced heading, a label after it is still misplaced.
 - The spaces and tabs before a label are removed with it, unless text follows the label directly.
 - Labels match whether å, ä and ö are stored as one character or two.
 - A line ends at LF or CR LF. An unescaped run of `#` after any other line break, such as a lone CR, U+2028 or a page break that follows text, is a misplaced heading, whatever follows it.

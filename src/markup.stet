@@ -158,7 +158,7 @@ fn Parser.read_inner_hashes(edit self) {
   @keep(hashes)
 
   // A later label may be meant for that heading, so the line's own mustn't take it.
-  if is_like_heading { @heading_at = none }
+  if @heading_at is not none and is_seen_as_heading(@rest) { @heading_at = none }
 }
 
 fn Parser.read_reference(edit self) {
@@ -205,6 +205,13 @@ fn reference_opening(text: Str) -> Int? {
 
 fn keyword_at(text: Str) -> Keyword? {
   Keyword.all.first_where(keyword => text.starts_with(keyword.name))
+}
+
+// Whether a run of # with this after it would be like a heading's, but for any hidden characters.
+fn is_seen_as_heading(text: Str) -> Bool {
+  (word, rest) = unicode.split_prefix_where(text, c => c is 'a'..='z' or hidden.is_hidden(c))
+  seen = unicode.split_where(word, hidden.is_hidden).list().join("")
+  is_at_word_end(rest) and (seen.is_empty() or Keyword.from_name(seen) is not none)
 }
 
 fn is_first_word_keyword(title: Str) -> Bool {

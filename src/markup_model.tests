@@ -143,7 +143,7 @@ fn model_pieces(line: Str) -> List<Piece> {
         pieces.push(:mistake(:misplaced_heading))
       }
 
-      if looks_like_heading(rest) { is_run_in = true }
+      if looks_like_heading(seen(rest)) { is_run_in = true }
       while rest.starts_with("#") { rest = copy_char(edit pieces, rest) }
     } else {
       rest = copy_char(edit pieces, rest)
