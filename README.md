@@ -30,7 +30,7 @@ A contract is UTF-8 text. All but this markup is copied as it is.
 | `[[e, a, c, b]]`, on one line | punkterna 1–3 och 5 |
 | `\[[`, `\{#`, `\#`, `\##` … | those characters, without the backslash |
 
-A space after the `#` doesn't make an appendix or an item. `# appendix Prislista`, `# item` and `## subitem` get `[!!! BAD HEADING !!!]` and no number. Write `#appendix`, `#item` or `#subitem`, or start a clause's title with a capital. `# Appendix A`, `# items` and `# {#x} item` are clauses.
+An appendix or an item has no space after its `#`. `# appendix Prislista`, `# item` and `## subitem` get `[!!! BAD HEADING !!!]` and no number. Write `#appendix`, `#item` or `#subitem`, or start a clause's title with a capital. `# Appendix A`, `# items` and `# {#x} item` are clauses.
 
 A label is made of letters, digits and `-_.:`, and case matters. Headings and items share one set of labels.
 
@@ -101,8 +101,8 @@ Only tested:
 - **That `--short` shortens every reference that it should, and none that could be misread.** The output is compared with a plain model's. Other tests try every way to read a short reference, in clauses of 24 items with up to 11 subitems each, and have to find just one. There is a known exception in an item with 50 subitems or a clause with 243 items.
 - **That a joined file's heading or item is numbered or fails the run,** and that any `#` can be escaped. Contracts are assembled from files that end in odd ways, and the tests read the finished text.
 - **That no square brackets around a reference hide it.** The tests draw brackets and backslashes on both sides, and look for its number or its marker in the finished text.
-- **That a character that can't be seen never hides a reference or a label.** The tests paste one at each place in a line, which then has to read as it looks or fail the run. They also try every such character.
-- **That a space after `#` never makes a clause of an appendix or an item.** The tests draw the whitespace, and read the finished text.
+- **That a character that can't be seen never hides a reference or a label,** or gives a label to the wrong heading. The tests paste such characters all over a line, which then has to read as it looks or fail the run. They also try each one that Unicode has inside `[[` and `{#`.
+- **That `# appendix`, `# item` and `# subitem` fail the run.** The tests draw the whitespace, and read the finished text.
 - **That a number never runs into the one beside it,** in a contract or in a table. The proofs only say that its digits are there. The tests read the numbers out of the finished text, and try every character that can't be seen between them.
 - **Reading the options, opening the right input, splitting it into lines, and flushing the output,** on a simulated machine and on real pipes.
 - **Reading the table,** choosing its column, what it takes for the row `item`, and which placeholder gets which value. The output after every line is compared with a second model's, in Swedish and English. What a table's words mean isn't checked at all.
