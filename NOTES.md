@@ -1,7 +1,7 @@
 # Notes
 
 ## Open questions about the spec
-- **Should a character that can't be seen be ignored when looking for a bad or misplaced heading?** Taken as no, since rule 13 names only references, labels and joined numbers. So `# appendix Prislista` with a zero-width space in or beside the word is a clause. In the middle of a line, `Slut.# Vite` with one straight after the `#` is plain text. Both runs succeed.
+There are none.
 
 ## Rules that must always hold
 1. Every reference shows the number that is printed on its target, and says which appendix that is in if it could be mistaken.

@@ -36,7 +36,7 @@ A label is made of letters, digits and `-_.:`, and case matters. Headings and it
 
 In a run of three or more `[`, the last two open the reference, and a backslash before that run is plain text. So Markdown's `\[[[vite]]\]` prints `\[punkt 2\]`. To print three brackets, write `[\[[`.
 
-A character that can't be seen, such as a zero-width space, a soft hyphen or a control character that isn't whitespace, is copied like any other. A `[[` or `{#` that's split by one gets `[!!! BAD REFERENCE !!!]` or `[!!! BAD LABEL !!!]`, so type it again.
+A character that can't be seen, such as a zero-width space, a soft hyphen or a control character that isn't whitespace, is copied like any other. A `[[` or `{#` that's split by one gets `[!!! BAD REFERENCE !!!]` or `[!!! BAD LABEL !!!]`, so type it again. Such a character isn't ignored when looking for a bad or misplaced heading, so `# appendix Prislista` with one in or beside the word is a clause, and `Slut.# Vite` with one straight after the `#` is plain text.
 
 An item belongs to the latest clause, and a subitem to that clause's latest item. Letters restart at each heading, and run on past plain text. A reference gives the whole address, as in "punkt 1.1 (b)(ii) i bilaga 2". The ninth item and a first subitem both print (i) on their own lines, so indent your subitems.
 
