@@ -1,22 +1,8 @@
-import ./samples { swedish }
+import ./helpers/driver { printed_by_line }
+import ./helpers/samples { swedish }
 
-// Returns what comes out after each line, and then what comes out at the end.
-fn flow(lines: [Str], is_short: Bool = false) -> List<Text> {
-  var filter = Filter.new(is_short), steps = List<Text>()
-  for line in lines {
-    filter.add_line(line)
-    steps.push(released(edit filter))
-  }
-
-  filter.end()
-  steps + [released(edit filter)]
-}
-
-fn released(edit filter: Filter) -> Text {
-  wording = swedish()
-  var text = ""
-  while filter.release() is some(output) { text.add(output.text(wording)) }
-  text
+fn flow(lines: [Text], is_short: Bool = false) -> List<Text> {
+  printed_by_line(lines, swedish(), is_short)
 }
 
 test "a reference to an earlier clause, or to its own, doesn't wait" {
@@ -79,7 +65,7 @@ test "a repeated label and a skipped level are marked" {
 }
 
 test "letters restart at each heading, and numerals at each item too" {
-  lines: [Str] = [
+  lines: [Text] = [
     "# A\n", "#item\n", "#subitem\n", "Text\n", "#subitem\n", "#item\n", "#subitem\n", "## B\n",
     "#item",
   ]
@@ -111,7 +97,7 @@ test "each subitem that has no item is marked once" {
 }
 
 test "a short reference is worded for where it stood, and waits only for its targets" {
-  lines: [Str] = ["# [[b]] [[c]] [[b]]\n", "#item\n", "#item \{#b}\n", "#\n", "#item \{#c} [[c]]"]
+  lines: [Text] = ["# [[b]] [[c]] [[b]]\n", "#item\n", "#item \{#b}\n", "#\n", "#item \{#c} [[c]]"]
   expect flow(lines, is_short: true)
     == ["1 ", "", "punkt (b) ", "", "punkt 2 (a) punkt (b)\n(a)\n(b)\n2\n(a) punkt (a)", ""]
 }

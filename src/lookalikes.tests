@@ -1,6 +1,6 @@
 import ./brackets { item_text, subitem_text }
-import ./filter { Filter }
-import ./samples { swedish }
+import ./helpers/driver { printed_in_batches }
+import ./helpers/samples { swedish }
 
 // Words a short reference in a clause whose items have these numbers of subitems. Labels are like h
 // and h.iv, and the reference stands straight after the one called `here`, which is 1 for the
@@ -15,17 +15,12 @@ fn worded(labels: Str, here: Str, subitem_counts: [Int]) -> Text {
     }
   }
 
-  var filter = Filter.new(is_short: true)
-  for (start, label) in headings {
-    filter.add_line("{start} \{#{label}}\n")
-    if label == here { filter.add_line("[[{labels}]]\n") }
-  }
+  var lines = headings.map(((start, label)) => "{start} \{#{label}}\n")
+  at = (headings.find_where(((_, label)) => label == here) else panic("it's in the clause")) + 1
+  lines.insert(at, "[[{labels}]]\n")
 
-  while filter.release() is some(output) {
-    if output.content is :citation(_) { return output.text(swedish()) }
-  }
-
-  panic("the clause has each label")
+  // The whole clause is read before the reference is worded, and the input is still open.
+  printed_in_batches([lines, []], swedish(), is_short: true)[0].text.lines()[at]
 }
 
 const parentheses = ascii_set("()")

@@ -1,6 +1,6 @@
 // These tests run the real main on a simulated machine.
 import server/scenarios { CommandResult, becomes_true, run_command, start_command, write_file }
-import ./samples { table_text }
+import ./helpers/samples { table_text }
 
 const contract = "# Pris \{#pris}\nSe [[b, pris]].\n#appendix Lista\n# Varor \{#b}\n"
 

@@ -1,8 +1,8 @@
 // Compares the filter with a plain model, which reads the whole contract before it prints anything.
 // The model is written from README.md and NOTES.md, and calls none of the program's code.
 
-import ./filter { Filter }
-import ./samples { english, swedish }
+import ./helpers/driver { printed_by_line }
+import ./helpers/samples { english, swedish }
 
 // The nth heading's own label is hn, so a reference to a heading that isn't there is to an omitted
 // one.
@@ -377,11 +377,9 @@ fn expect_same_as_model(lines: [Line], language: Language) {
 
 fn expect_same_run(lines: [Line], is_short: Bool, language: Language) {
   wording = if language is :sv { swedish() } else { english() }
-  source = source_lines(lines)
-  var filter = Filter.new(is_short), printed = ""
-  for at in 0..=lines.size {
-    if source.get(at) is some(line) { filter.add_line(line) } else { filter.end() }
-    while filter.release() is some(output) { printed.add(output.text(wording)) }
+  var printed = ""
+  for at, step in printed_by_line(source_lines(lines), wording, is_short) {
+    printed.add(step)
     expect printed == expected_output(lines, at + 1, is_short, language)
   }
 }

@@ -1,6 +1,6 @@
 import ./outline { items_mark }
 import ./ranges { shorten }
-import ./samples { english, swedish }
+import ./helpers/samples { english, swedish }
 
 fn in_swedish(places: [Place], is_from_appendix: Bool = false) -> Text {
   citation_text(Citation { runs: shorten(places), is_from_appendix }, swedish())

@@ -2,23 +2,9 @@
 // ends and the next begins. The claims are about one part at a time, so they don't cover this.
 
 import unicode
-import ./filter { Filter }
-import ./samples { english, swedish, table_text }
+import ./helpers/driver { Printed, printed }
+import ./helpers/samples { english, swedish, table_text }
 import ./wording { Wording }
-
-data Printed { text: Text = "", has_mistake: Bool = false }
-
-fn printed(lines: [Text], wording: Wording, is_short: Bool = false) -> Printed {
-  var filter = Filter.new(is_short), all = Printed {}
-  for line in lines { filter.add_line(line) }
-  filter.end()
-  while filter.release() is some(output) {
-    all.text.add(output.text(wording))
-    if not output.mistakes.is_empty() { all.has_mistake = true }
-  }
-
-  all
-}
 
 // Each number that a reader sees, such as 15 or 1.2.
 fn numbers_in(written: Str) -> List<Text> {

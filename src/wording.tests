@@ -1,4 +1,4 @@
-import ./samples { english, swedish, table_text }
+import ./helpers/samples { english, swedish, table_text }
 
 fn refusal(table: Str, language: Str = "sv") -> Text? {
   _ = Wording.parse(table, language) catch e { return e.message }
