@@ -3,6 +3,7 @@
 
 import ./helpers/driver { printed_by_line }
 import ./helpers/samples { english, swedish }
+import ./helpers/subsets { subsets }
 
 // The nth heading's own label is hn, so a reference to a heading that isn't there is to an omitted
 // one.
@@ -453,25 +454,17 @@ test "so does every short list of brackets that look alike" {
   }
 
   here = each(0, 1, 8, 10, 15, 30)
-  for chosen in 1..1 << labeled.size {
-    var targets = List<Target>()
-    for target in 0..labeled.size {
-      if ((chosen >> target) & 1) == 1 { targets.push(target) }
-    }
-
+  for targets in subsets(first_targets(labeled.size)) {
     lines[here].cites = [Cite { targets }]
     expect_same_run(lines, true, :sv)
   }
 }
 
+fn first_targets(count: Size) -> List<Target> { List.filled_by(count, at => Target(at)) }
+
 fn expect_every_list_as_model(kinds: [Kind], language: Language) {
   headings = kinds.map(kind => Line { kind })
-  for chosen in 1..1024 {
-    var targets = List<Target>()
-    for target in reverse 0..10 {
-      if ((chosen >> target) & 1) == 1 { targets.push(target) }
-    }
-
+  for targets in subsets(first_targets(10).reversed()) {
     citing = Line { kind: :prose, cites: [Cite { targets }] }
     expect_same_as_model([citing] + headings + [citing], language)
   }

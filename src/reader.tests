@@ -4,6 +4,7 @@
 import unicode
 import ./helpers/driver { Printed, printed }
 import ./helpers/samples { english, swedish, table_text }
+import ./helpers/subsets { subsets }
 import ./wording { Wording }
 
 // Each number that a reader sees, such as 15 or 1.2.
@@ -537,9 +538,7 @@ test "a reader can tell a whole appendix from its clause, in every list" {
   wording = each(swedish(), english())
   all = "0:1 0:2 0:3 1 1:1 1:2 2 2:1 2:2 3 3:1 4".words().map(word => "{word}")
   lines = all.map(part => "{if part.has(':') { "#" } else { "#appendix" }} \{#{part}}\n")
-  var lists: List<List<Text>> = [[]]
-  for part in all { lists += lists.map(cited => cited + [part]) }
-  for cited in lists[1..] {
+  for cited in subsets(all) {
     reference = printed(lines + ["[[{cited.join(", ")}]]"], wording).text.lines()[all.size]
     expect (reference, parts_named_by(reference)) == (reference, cited)
   }
@@ -630,14 +629,7 @@ test "so they can in every list of items that look like subitems" {
   )
     .words()
     .map(word => "{word}")
-  for chosen in 1..1 << choices.size {
-    var cited = List<Text>()
-    for at, choice in choices {
-      if ((chosen >> at) & 1) == 1 { cited.push(choice) }
-    }
-
-    expect_items_read_rightly(cited, wording)
-  }
+  for cited in subsets(choices) { expect_items_read_rightly(cited, wording) }
 }
 
 // Each way to read the rest of a short list, after the addresses in `named`. A lone bracket may be
@@ -729,9 +721,8 @@ test "a short reference can be read in just one way" (
 test "so it can in every list of brackets that look alike, wherever it stands" {
   all = clause_with([0, 0, 0, 0, 0, 0, 4, 10, 1, 0, 0, 0])
   here = each("1", "1(a)", "1(g)", "1(h)", "1(h)(ii)", "1(i)", "1(i)(i)", "1(j)", "1(t)", "1(x)")
-  choices = "1(g)(i) 1(h)(i) 1(h)(iv) 1(h)(v) 1(h)(x) 1(i) 1(v) 1(w) 1(x)".words().list()
-  var lists: List<List<Text>> = [[]]
-  for choice in choices { lists += lists.map(cited => cited + ["{choice}"]) }
-  lists += [spanned("1(h)(i)", "1(h)(v)", all), spanned("1(i)", "1(v)", all)]
-  expect_one_reading(lists[1..], all.find(here) else panic("it's in the clause"), all)
+  choices = "1(g)(i) 1(h)(i) 1(h)(iv) 1(h)(v) 1(h)(x) 1(i) 1(v) 1(w) 1(x)"
+  lists = subsets(choices.words().map(word => "{word}"))
+    + [spanned("1(h)(i)", "1(h)(v)", all), spanned("1(i)", "1(v)", all)]
+  expect_one_reading(lists, all.find(here) else panic("it's in the clause"), all)
 }
