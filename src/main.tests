@@ -1,16 +1,15 @@
 // These tests run the real main on a simulated machine.
 import server/scenarios { CommandResult, becomes_true, run_command, start_command, write_file }
-import ./helpers/samples { table_text }
+import ./helpers/samples { edited_table, table_text }
 
 const contract = "# Pris \{#pris}\nSe [[b, pris]].\n#appendix Lista\n# Varor \{#b}\n"
 
 fn with_tool(scene: fn()) {
   table = table_text()
-  without_item = table.cut_text("item,").0
   files: [(Str, [u8])] = [
     ("w.csv", table),
-    ("old.csv", without_item),
-    ("short.csv", "phrase,sv\n"),
+    ("no_item_row.csv", table.cut_text("item,").0),
+    ("header_only.csv", "phrase,sv\n"),
     ("in", contract),
   ]
   scenarios.run(main, autostart: false, files: files, scene)
@@ -339,7 +338,7 @@ test "items are lettered and cited, with a table that has no row for them" with 
       Se punkt 1.2 (a) och punkterna 1.1 (a) och (b).
 
       """
-    expect run_command("-w old.csv", input: input) == CommandResult { stdout }
+    expect run_command("-w no_item_row.csv", input: input) == CommandResult { stdout }
   })
 }
 
@@ -400,10 +399,7 @@ test "a comma sets a whole appendix apart from another one's clause" with scenar
     expect run_command("-w w.csv -l en", input: input) == CommandResult { stdout }
 
     // The comma comes from the table, so one without it reads as it's written.
-    write_file(
-      "own.csv",
-      table_text().replace("\"\{others}, and \{last}\"", "\{others} and \{last}"),
-    )
+    write_file("own.csv", edited_table("\"\{others}, and \{last}\"", "\{others} and \{last}"))
     expect run_command("-w own.csv -l en", input: input)
       == CommandResult { stdout: stdout.replace("1, and", "1 and") }
   })
@@ -480,7 +476,7 @@ test "the ninth item isn't cited as a subitem would be" with scenarios {
 
     """)
   with_tool(() => {
-    expect run_command("-w old.csv", input: input) == CommandResult { stdout }
+    expect run_command("-w no_item_row.csv", input: input) == CommandResult { stdout }
   })
 }
 
@@ -520,7 +516,8 @@ test "an item with no parent or a repeated label leaves a marker, and the run fa
       punkt 0 (a) i bilaga 1 [!!! MISSING CLAUSE: borta !!!]
 
       """
-    expect run_command("-w old.csv", input: input) == CommandResult { exit_code: 1, stdout, stderr }
+    expect run_command("-w no_item_row.csv", input: input)
+      == CommandResult { exit_code: 1, stdout, stderr }
   })
 }
 
@@ -547,7 +544,8 @@ test "so does an item that's misplaced or mistyped" with scenarios {
       (b) ränta
       Se punkt 1 (b)[!!! JOINED NUMBERS !!!]5.[!!! MISPLACED HEADING !!!]#subitem
       """
-    expect run_command("-w old.csv", input: input) == CommandResult { exit_code: 1, stdout, stderr }
+    expect run_command("-w no_item_row.csv", input: input)
+      == CommandResult { exit_code: 1, stdout, stderr }
   })
 }
 
@@ -612,7 +610,7 @@ test "a title may otherwise start with one of those words" with scenarios {
 
 test "a typed letter is plain text, and the table words an item's address" with scenarios {
   with_tool(() => {
-    write_file("led.csv", table_text().replace("\{number} \{item}", "\{number} led \{item}"))
+    write_file("led.csv", edited_table("\{number} \{item}", "\{number} led \{item}"))
     input = """
       # Pris \{#pris}
       (a) för hand
@@ -637,7 +635,7 @@ test "a typed letter is plain text, and the table words an item's address" with 
 
 test "a table that puts an item before its number is refused" with scenarios {
   with_tool(() => {
-    write_file("i.csv", table_text().replace("\{number} \{item}", "\{item} i \{number}"))
+    write_file("i.csv", edited_table("\{number} \{item}", "\{item} i \{number}"))
     stderr = "clauses: i.csv: item in sv must have \{number} before \{item}\n"
     expect run_command("-w i.csv", input: "# Pris\n") == CommandResult { exit_code: 2, stderr }
   })
@@ -798,7 +796,7 @@ test "a short reference gets the same markers" with scenarios {
 
 test "a short reference doesn't use the table's row for items" with scenarios {
   with_tool(() => {
-    table = table_text().replace("\{number} \{item}", "\{number} led \{item}")
+    table = edited_table("\{number} \{item}", "\{number} led \{item}")
     write_file("led.csv", table.replace("punkt \{number}", "p. \{number}"))
     input = """
       # Pris
@@ -844,8 +842,8 @@ test "held mistakes are reported in order, each with its own line" with scenario
 
 test "a run that can't start prints nothing" with scenarios {
   with_tool(() => {
-    expect run_command("-w short.csv in")
-      == CommandResult { exit_code: 2, stderr: "clauses: short.csv: clause has no row\n" }
+    expect run_command("-w header_only.csv in")
+      == CommandResult { exit_code: 2, stderr: "clauses: header_only.csv: clause has no row\n" }
     expect run_command("-w none in")
       == CommandResult { exit_code: 2, stderr: "clauses: none: no such file or folder\n" }
     expect run_command("-w w.csv none")

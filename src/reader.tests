@@ -3,7 +3,7 @@
 
 import unicode
 import ./helpers/driver { Printed, printed }
-import ./helpers/samples { english, swedish, table_text }
+import ./helpers/samples { edited_table, english, refusal, swedish, table_text }
 import ./helpers/subsets { subsets }
 import ./wording { Wording }
 
@@ -101,15 +101,10 @@ test "a table is accepted just if its words leave each number as it is" {
         cell = "({before}{first}{between}{last}{after})"
         reading = numbers_in(cell.replace("\{", "7\{").replace("}", "}7"))
         meant = numbers_in(cell.replace("\{", " 7\{").replace("}", "}7 "))
-        expect (cell, is_accepted(table_text().replace(row, cell))) == (cell, reading == meant)
+        expect (cell, refusal(edited_table(row, cell)) is none) == (cell, reading == meant)
       }
     }
   }
-}
-
-fn is_accepted(table: Str) -> Bool {
-  _ = Wording.parse(table, "sv") catch _ { return false }
-  true
 }
 
 // Every control character that isn't whitespace, and all that Unicode says isn't normally drawn.
@@ -143,8 +138,8 @@ test "no character that can't be seen keeps numbers apart, or a heading from its
 test "nor does one in a table" {
   cell = each("\{first}|\{last}", "5|\{first}–\{last}", "\{first}–\{last}|.|5")
   for c in hidden_chars() {
-    table = table_text().replace("\{first}–\{last}", cell.replace("|", "{c}"))
-    expect (cell, c, is_accepted(table)) == (cell, c, false)
+    table = edited_table("\{first}–\{last}", cell.replace("|", "{c}"))
+    expect (cell, c, refusal(table) is not none) == (cell, c, true)
   }
 }
 

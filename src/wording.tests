@@ -1,11 +1,4 @@
-import ./helpers/samples { english, swedish, table_text }
-
-fn refusal(table: Str, language: Str = "sv") -> Text? {
-  _ = Wording.parse(table, language) catch e { return e.message }
-  none
-}
-
-fn edited(from: Str, to: Str) -> Text { table_text().replace(from, to) }
+import ./helpers/samples { edited_table, english, refusal, swedish, table_text }
 
 test "each language has its column" {
   expect swedish().fill(:in_appendix, ["punkt 2", "1"]) == "punkt 2 i bilaga 1"
@@ -13,44 +6,45 @@ test "each language has its column" {
 }
 
 test "a table chooses the order of the words" {
-  table = edited("\{clauses} i bilaga \{number}", "\"bilaga \{number}, \{clauses}\"")
+  table = edited_table("\{clauses} i bilaga \{number}", "\"bilaga \{number}, \{clauses}\"")
   expect Wording.parse(table, "sv").fill(:in_appendix, ["punkt 2", "1"]) == "bilaga 1, punkt 2"
 }
 
 test "a table may be saved by a Swedish Excel" {
-  table = "\u{feff}" + edited(",", ";").replace("\n", "\r\n") + ";;\r\n\r\n"
+  table = "\u{feff}" + edited_table(",", ";").replace("\n", "\r\n") + ";;\r\n\r\n"
   expect Wording.parse(table, "en").fill(:clause, ["4"]) == "clause 4"
 }
 
 test "a comma in its words needs no quotes there" {
-  table = edited(",", ";").replace("\"\{others}; and \{last}\"", "\{others}, and \{last}")
+  table = edited_table(",", ";").replace("\"\{others}; and \{last}\"", "\{others}, and \{last}")
   expect Wording.parse(table, "en").fill(:last_group, ["a", "b"]) == "a, and b"
 }
 
 test "a phrase can't lose, repeat or invent a number" {
   cell = each("", "punkt", "\{number} \{number}", "\{number} \{x}", "\{number", "\{number}}")
-  expect refusal(edited("punkt \{number}", cell))
+  expect refusal(edited_table("punkt \{number}", cell))
     == "clause in sv must have \{number} once, and no other braces"
 }
 
 test "a table that has lost its dashes is refused" {
-  expect refusal(edited("–", "")) == "range in sv would join two numbers into one"
+  expect refusal(edited_table("–", "")) == "range in sv would join two numbers into one"
 }
 
 test "a table needs one row for each phrase, and one column for the language" {
   expect refusal("") == "the table is empty"
   expect refusal("phrase,sv\n") == "clause has no row"
-  expect refusal(edited("clauses,punkterna", "clause,punkterna")) == "clause has two rows"
-  expect refusal(edited("range,", "span,")) == "there is no phrase called \"span\""
-  expect refusal(edited(" samt ", ", samt ")) == "last_group has 4 cells, and the header has 3"
+  expect refusal(edited_table("clauses,punkterna", "clause,punkterna")) == "clause has two rows"
+  expect refusal(edited_table("range,", "span,")) == "there is no phrase called \"span\""
+  expect refusal(edited_table(" samt ", ", samt "))
+    == "last_group has 4 cells, and the header has 3"
   expect refusal(table_text(), "de") == "the header must have one column called \"de\""
-  expect refusal(edited("sv,en", "sv,sv")) == "the header must have one column called \"sv\""
-  expect refusal(edited("punkt ", "\"punkt ")) is not none
+  expect refusal(edited_table("sv,en", "sv,sv")) == "the header must have one column called \"sv\""
+  expect refusal(edited_table("punkt ", "\"punkt ")) is not none
 }
 
 const item_row = "item,\{number} \{item},\{number}\{item}\n"
 
-fn with_item(cell: Str) -> Text { edited(item_row, "item,{cell},\{number}\{item}\n") }
+fn with_item(cell: Str) -> Text { edited_table(item_row, "item,{cell},\{number}\{item}\n") }
 
 test "the supplied table puts a space before an item in Swedish, and none in English" {
   expect swedish().fill(:item, ["1.1", "(b)"]) == "1.1 (b)"
@@ -58,7 +52,8 @@ test "the supplied table puts a space before an item in Swedish, and none in Eng
 }
 
 test "a table with no row for items puts a space there" {
-  expect Wording.parse(edited(item_row, ""), each("sv", "en")).fill(:item, ["1", "(b)"]) == "1 (b)"
+  expect Wording.parse(edited_table(item_row, ""), each("sv", "en")).fill(:item, ["1", "(b)"])
+    == "1 (b)"
 }
 
 test "an item may touch its number, even across a full stop" {
