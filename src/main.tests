@@ -1,5 +1,9 @@
 // These tests run the real main on a simulated machine.
 import server/scenarios { CommandResult, becomes_true, run_command, start_command, write_file }
+import ./helpers/messages {
+  bad_heading_on, duplicate_label_on, joined_numbers_on, misplaced_heading_on, misplaced_label_on,
+  missing_clause_on, skipped_level_on, spaced_keyword_on, split_on,
+}
 import ./helpers/samples { edited_table, table_text }
 
 const contract = "# Pris \{#pris}\nSe [[b, pris]].\n#appendix Lista\n# Varor \{#b}\n"
@@ -72,8 +76,7 @@ test "text around references comes out byte for byte" (scraps: List<Scrap>) with
 }
 
 fn result_with_joins(stdout: Str, lines: [Int]) -> CommandResult {
-  message = "expected a space between a reference and a number or another reference"
-  stderr = lines.map(line => "clauses: line {line}: {message}\n").join("")
+  stderr = lines.map(line => joined_numbers_on(line)).join("")
   CommandResult { exit_code: if lines.is_empty() { 0 } else { 1 }, stdout, stderr }
 }
 
@@ -82,7 +85,7 @@ test "an omitted clause leaves a marker, and the run fails" with scenarios {
     expect run_command("-w w.csv", input: "# A\nSe [[vite]].\n# B\n") == CommandResult {
       exit_code: 1,
       stdout: "1 A\nSe [!!! MISSING CLAUSE: vite !!!].\n2 B\n",
-      stderr: "clauses: line 2: no clause has the label vite\n",
+      stderr: missing_clause_on(2, "vite"),
     }
   })
 }
@@ -93,7 +96,7 @@ test "so it does inside Markdown's escaped brackets" with scenarios {
     expect run_command("-w w.csv", input: input) == CommandResult {
       exit_code: 1,
       stdout: "1 Pris\nDröjsmål regleras i \\[[!!! MISSING CLAUSE: vite !!!]\\].\n",
-      stderr: "clauses: line 2: no clause has the label vite\n",
+      stderr: missing_clause_on(2, "vite"),
     }
   })
 }
@@ -150,7 +153,8 @@ test "so does one with only a control character in between" with scenarios {
       År 2027\u{7f}{joined}punkt 1 och punkt 1\u{1}{joined}punkt 1.
 
       """
-    expect run_command("-w w.csv", input: input) == result_with_joins(stdout, [2, 3, 3])
+    stderr = joined_numbers_on(2) + joined_numbers_on(3).repeat(2)
+    expect run_command("-w w.csv", input: input) == CommandResult { exit_code: 1, stdout, stderr }
   })
 }
 
@@ -172,10 +176,6 @@ test "a control character is copied, and may indent a heading" with scenarios {
       """
     expect run_command("-w w.csv", input: input) == CommandResult { stdout }
   })
-}
-
-fn split_on(line: Int, opening: Str) -> Text {
-  "clauses: line {line}: a hidden character splits this {opening}: delete it, or type the {opening} again\n"
 }
 
 test "a hidden character in [[ or \{# leaves a marker, and the run fails" with scenarios {
@@ -207,17 +207,12 @@ test "a hidden character can't give a joined heading's label to the one before i
     expect run_command("-w w.csv", input: "# Pris#\u{200b} Vite \{#vite}\n") == CommandResult {
       exit_code: 1,
       stdout: "1 Pris#\u{200b} Vite [!!! MISPLACED LABEL !!!]\{#vite}\n",
-      stderr: "clauses: line 1: a heading has only one label, on its line and before any other #\n",
+      stderr: misplaced_label_on(1),
     }
   })
 }
 
 const misplaced = "[!!! MISPLACED HEADING !!!]"
-
-fn misplaced_on(line: Int) -> Text {
-  remedies = "start a new line (LF or CR LF) for a heading, or write \\# for plain text"
-  "clauses: line {line}: a # in the middle of a line: {remedies}\n"
-}
 
 test "a heading in the middle of a line leaves a marker, and the run fails" with scenarios {
   with_tool(() => {
@@ -228,7 +223,7 @@ test "a heading in the middle of a line leaves a marker, and the run fails" with
       == CommandResult {
         exit_code: 1,
         stdout: "1 Ersättning\nBetalning sker inom 30 dagar.{misplaced}# Sekretess\n1.1 Tystnadsplikt\nSe punkt 1.1.\n",
-        stderr: misplaced_on(2),
+        stderr: misplaced_heading_on(2),
       }
 
     expect run_command(
@@ -238,7 +233,7 @@ test "a heading in the middle of a line leaves a marker, and the run fails" with
       == CommandResult {
         exit_code: 1,
         stdout: "1 Pris\nSe punkt 2.\nUnderskrifter{misplaced}#appendix Prislista\n2 Timpris\n",
-        stderr: misplaced_on(3),
+        stderr: misplaced_heading_on(3),
       }
   })
 }
@@ -246,12 +241,10 @@ test "a heading in the middle of a line leaves a marker, and the run fails" with
 test "so does one after a label or a reference, and its own label is misplaced" with scenarios {
   with_tool(() => {
     input = "# Fees \{#fees}## Interest\n## Invoices \{#invoices}\nSee [[fees, invoices]].### Late \{#late}\n"
-    label_message =
-      "clauses: line 3: a heading has only one label, on its line and before any other #\n"
     expect run_command("-w w.csv -l en", input: input) == CommandResult {
       exit_code: 1,
       stdout: "1 Fees {misplaced}## Interest\n1.1 Invoices\nSee clauses 1 and 1.1.{misplaced}### Late [!!! MISPLACED LABEL !!!]\{#late}\n",
-      stderr: misplaced_on(1) + misplaced_on(3) + label_message,
+      stderr: misplaced_heading_on(1) + misplaced_heading_on(3) + misplaced_label_on(3),
     }
   })
 }
@@ -262,7 +255,7 @@ test "so does one after a byte order mark or a lone CR, once" with scenarios {
     expect run_command("-w w.csv", input: input) == CommandResult {
       exit_code: 1,
       stdout: "1 Pris\r\nSlut.\u{feff}{misplaced}## Ränta\r\nSlut.\r{misplaced}## Moms\r\n2 Tvist\r\n",
-      stderr: misplaced_on(2) + misplaced_on(3),
+      stderr: misplaced_heading_on(2) + misplaced_heading_on(3),
     }
   })
 }
@@ -273,7 +266,7 @@ test "so does any # before whitespace or the end of the input" with scenarios {
     expect run_command("-w w.csv", input: input) == CommandResult {
       exit_code: 1,
       stdout: "1 Uppdraget\nKoden skrivs i C{misplaced}# enligt order {misplaced}# 5 och i F{misplaced}#",
-      stderr: misplaced_on(2).repeat(3),
+      stderr: misplaced_heading_on(2).repeat(3),
     }
   })
 }
@@ -483,15 +476,12 @@ test "the ninth item isn't cited as a subitem would be" with scenarios {
 test "an item with no parent or a repeated label leaves a marker, and the run fails"
     with scenarios {
   with_tool(() => {
-    stderr = """
-      clauses: line 1: this heading has no parent at the level above it
-      clauses: line 2: this heading has no parent at the level above it
-      clauses: line 4: this heading has no parent at the level above it
-      clauses: line 5: an earlier heading already has the label pris
-      clauses: line 8: this heading has no parent at the level above it
-      clauses: line 9: no clause has the label borta
-
-      """
+    stderr = skipped_level_on(1)
+      + skipped_level_on(2)
+      + skipped_level_on(4)
+      + duplicate_label_on(5, "pris")
+      + skipped_level_on(8)
+      + missing_clause_on(9, "borta")
     input = """
       #item Bakgrund \{#först}
       #item Syfte
@@ -523,11 +513,11 @@ test "an item with no parent or a repeated label leaves a marker, and the run fa
 
 test "so does an item that's misplaced or mistyped" with scenarios {
   with_tool(() => {
-    stderr = misplaced_on(2)
-      + "clauses: line 2: a heading has only one label, on its line and before any other #\n"
-      + "clauses: line 3: expected a space after a heading's # (write \\# for plain text)\n"
-      + "clauses: line 6: expected a space between a reference and a number or another reference\n"
-      + misplaced_on(6)
+    stderr = misplaced_heading_on(2)
+      + misplaced_label_on(2)
+      + bad_heading_on(3)
+      + joined_numbers_on(6)
+      + misplaced_heading_on(6)
     input = """
       # Pris
       #item arvode,#item utlägg \{#utlägg}
@@ -551,15 +541,8 @@ test "so does an item that's misplaced or mistyped" with scenarios {
 
 test "so does a space between # and appendix, item or subitem" with scenarios {
   with_tool(() => {
-    remedies = "write #appendix (or #item, #subitem), or start the title with a capital"
-    message = "a space between # and appendix, item or subitem: {remedies}"
-    stderr = """
-      clauses: line 2: {message}
-      clauses: line 4: {message}
-      clauses: line 4: a heading has only one label, on its line and before any other #
-      clauses: line 5: {message}
-
-      """
+    stderr =
+      spaced_keyword_on(2) + spaced_keyword_on(4) + misplaced_label_on(4) + spaced_keyword_on(5)
     input = """
       # Pris \{#pris}
       # appendix Prislista
@@ -769,8 +752,7 @@ test "a short reference doesn't name its own appendix" with scenarios {
 
 test "a short reference gets the same markers" with scenarios {
   with_tool(() => {
-    stderr = "clauses: line 4: no clause has the label borta\n".repeat(2)
-      + "clauses: line 5: expected a space between a reference and a number or another reference\n"
+    stderr = missing_clause_on(4, "borta").repeat(2) + joined_numbers_on(5)
     input = """
       # Pris
       #item arvode \{#a}
@@ -830,13 +812,12 @@ test "held mistakes are reported in order, each with its own line" with scenario
   with_tool(() => {
     result = run_command("-w w.csv", input: "\n[[x, a, y]]\n## \{#a}\n\n# \{#a} [[x]]\n# B")
     expect result.exit_code == 1
-    expect result.stderr.lines() == [
-      "clauses: line 2: no clause has the label x",
-      "clauses: line 2: no clause has the label y",
-      "clauses: line 3: this heading has no parent at the level above it",
-      "clauses: line 5: an earlier heading already has the label a",
-      "clauses: line 5: no clause has the label x",
-    ]
+    expect result.stderr
+      == missing_clause_on(2, "x")
+        + missing_clause_on(2, "y")
+        + skipped_level_on(3)
+        + duplicate_label_on(5, "a")
+        + missing_clause_on(5, "x")
   })
 }
 
