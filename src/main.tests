@@ -1,4 +1,5 @@
 // These tests run the real main on a simulated machine.
+
 import server/scenarios { CommandResult, becomes_true, run_command, start_command, write_file }
 import ./helpers/messages {
   bad_heading_on, duplicate_label_on, joined_numbers_on, misplaced_heading_on, misplaced_label_on,
@@ -8,7 +9,8 @@ import ./helpers/samples { edited_table, table_text }
 
 const contract = "# Pris \{#pris}\nSe [[b, pris]].\n#appendix Lista\n# Varor \{#b}\n"
 
-fn with_tool(scene: fn()) {
+// The tests in src/subjects/ use this too.
+pub fn with_tool(scene: fn()) {
   table = table_text()
   files: [(Str, [u8])] = [
     ("w.csv", table),
@@ -128,16 +130,6 @@ test "every other mistake leaves a marker, and the run fails" with scenarios {
       result = run_command("-w w.csv", input: input)
       expect result.exit_code == 1 and result.stdout.count("[!!! ") == 1
       expect result.stderr.starts_with("clauses: line ") and result.stderr.count("\n") == 1
-    }
-  })
-}
-
-test "a reference that touches a digit leaves a marker, and the run fails" with scenarios {
-  with_tool(() => {
-    for after in ["5", ".2"] {
-      result = run_command("-w w.csv", input: "# Pris \{#pris}\nSe [[pris]]{after}\n")
-      expect result.stdout == "1 Pris\nSe punkt 1[!!! JOINED NUMBERS !!!]{after}\n"
-      expect result.exit_code == 1
     }
   })
 }

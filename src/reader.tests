@@ -3,109 +3,10 @@
 
 import unicode
 import ./helpers/driver { Printed, printed }
-import ./helpers/samples { edited_table, english, refusal, swedish, table_text }
+import ./helpers/reader { headings, numbers_in }
+import ./helpers/samples { edited_table, english, refusal, swedish }
 import ./helpers/subsets { subsets }
 import ./wording { Wording }
-
-// Each number that a reader sees, such as 15 or 1.2.
-fn numbers_in(written: Str) -> List<Text> {
-  text = written.replace("\u{200b}", "")
-  var spaced = ""
-  for at, byte in text.bytes {
-    is_inner_dot =
-      byte == '.' and text.get(at - 1) is some('0'..='9') and text.get(at + 1) is some('0'..='9')
-    spaced.push_char(if byte.is_digit() or is_inner_dot { Char(byte) } else { ' ' })
-  }
-
-  spaced.words().map(word => "{word}")
-}
-
-const headings: List<Text> = [
-  "# \{#a}\n",
-  "# \{#b}\n",
-  "# \{#c}\n",
-  "#appendix \{#d}\n",
-  "# \{#e}\n",
-  "#appendix \{#f}\n",
-]
-
-const heading_numbers: List<Text> = ["1", "2", "3", "1", "1", "2"]
-
-// `shown` has the numbers that a reference has to show, and is empty for plain text.
-table Scrap | written: Str   | shown: Str {
-  digit     | "5"            | ""
-  full_stop | "."            | ""
-  space     | " "            | ""
-  unseen    | "\u{200b}"     | ""
-  letter    | "å"            | ""
-  clause    | "[[b]]"        | "2"
-  range     | "[[^a, b, c]]" | "1 3"
-  appended  | "[[e]]"        | "1 1"
-}
-
-// Its references begin and end with a digit, so whatever can join a number does.
-fn bare_wording() -> Wording {
-  var table = table_text()
-  for words in ["punkterna ", "punkt "] { table = table.replace(words, "") }
-  Wording.parse(table, "sv")
-}
-
-fn expect_read_rightly(scraps: [Scrap]) {
-  line = scraps.map(scrap => scrap.written).join("")
-  meant = numbers_in(
-    scraps
-      .map(scrap => if scrap.shown == "" { "{scrap.written}" } else { " {scrap.shown} " })
-      .join("")
-  )
-
-  // A line is only refused if plain replacing would change its numbers.
-  replaced = scraps.map(scrap => if scrap.shown == "" { scrap.written } else { scrap.shown })
-  would_mislead = numbers_in(replaced.join("")) != meant
-
-  for wording in [swedish(), english(), bare_wording()] {
-    output = printed([line + "\n"] + headings, wording)
-    expect (line, numbers_in(output.text)) == (line, meant + heading_numbers)
-    expect (line, output.has_mistake) == (line, would_mislead)
-  }
-}
-
-test "a reader sees the numbers that were cited, whatever stands beside them" (
-  scraps: List<Scrap>,
-) {
-  expect_read_rightly(scraps)
-}
-
-test "so they do in every short line" {
-  for a in Scrap.all {
-    for b in Scrap.all {
-      for c in Scrap.all {
-        expect_read_rightly([a, b, c])
-        expect_read_rightly([a, :unseen, b, :unseen, c])
-      }
-    }
-  }
-}
-
-test "a table is accepted just if its words leave each number as it is" {
-  fillers: [Str] = ["", ".", "..", "5", ".5", "5.", " 5 ", "–", "\u{200b}", "\u{200b}.\u{200b}5"]
-  (row, first, last) = each(
-    ("\{first}–\{last}", "\{first}", "\{last}"),
-    ("\{others} och \{last}", "\{others}", "\{last}"),
-    ("\{clauses} i bilaga \{number}", "\{number}", "\{clauses}"),
-    ("punkt \{number}", "\{number}", ""),
-  )
-
-  for before in fillers {
-    for between in fillers {
-      for after in fillers {
-        cell = "({before}{first}{between}{last}{after})"
-        reading = numbers_in(cell.replace("\{", "7\{").replace("}", "}7"))
-        meant = numbers_in(cell.replace("\{", " 7\{").replace("}", "}7 "))
-        expect (cell, refusal(edited_table(row, cell)) is none) == (cell, reading == meant)
-      }
-    }
-  }
-}
 
 // Every control character that isn't whitespace, and all that Unicode says isn't normally drawn.
 fn hidden_chars() -> List<Char> {
@@ -141,11 +42,6 @@ test "nor does one in a table" {
     table = edited_table("\{first}–\{last}", cell.replace("|", "{c}"))
     expect (cell, c, refusal(table) is not none) == (cell, c, true)
   }
-}
-
-test "whitespace does keep numbers apart, even if it's a control character" {
-  space = each("\t", "\u{b}", "\u{c}", "\r", "\u{85}")
-  expect not printed(["5{space}[[a]]{space}[[b]]{space}5\n"] + headings, swedish()).has_mistake
 }
 
 // One of the files that a contract is assembled from.
