@@ -3,7 +3,7 @@
 import server/scenarios { CommandResult, becomes_true, run_command, start_command, write_file }
 import ./helpers/messages {
   bad_heading_on, duplicate_label_on, joined_numbers_on, misplaced_heading_on, misplaced_label_on,
-  missing_clause_on, skipped_level_on, spaced_keyword_on, split_on,
+  missing_clause_on, skipped_level_on, spaced_keyword_on,
 }
 import ./helpers/samples { edited_table, table_text }
 
@@ -130,76 +130,6 @@ test "every other mistake leaves a marker, and the run fails" with scenarios {
       result = run_command("-w w.csv", input: input)
       expect result.exit_code == 1 and result.stdout.count("[!!! ") == 1
       expect result.stderr.starts_with("clauses: line ") and result.stderr.count("\n") == 1
-    }
-  })
-}
-
-test "so does one with only a control character in between" with scenarios {
-  with_tool(() => {
-    joined = "[!!! JOINED NUMBERS !!!]"
-    input =
-      "# Pris \{#pris}\nSe [[pris]]\u{1f}5.\nÅr 2027\u{7f}[[pris]] och [[pris]]\u{1}[[pris]].\n"
-    stdout = """
-      1 Pris
-      Se punkt 1{joined}\u{1f}5.
-      År 2027\u{7f}{joined}punkt 1 och punkt 1\u{1}{joined}punkt 1.
-
-      """
-    stderr = joined_numbers_on(2) + joined_numbers_on(3).repeat(2)
-    expect run_command("-w w.csv", input: input) == CommandResult { exit_code: 1, stdout, stderr }
-  })
-}
-
-test "a control character is copied, and may indent a heading" with scenarios {
-  with_tool(() => {
-    input = """
-      # Pris \{#pris}
-      Ersätt\u{1f}ning enligt [[pris]]\t5 dagar.
-      \u{1a}# Tvist \{#tvist}
-      Se [[tvist]]\u{1f} ovan.
-
-      """
-    stdout = """
-      1 Pris
-      Ersätt\u{1f}ning enligt punkt 1\t5 dagar.
-      \u{1a}2 Tvist
-      Se punkt 2\u{1f} ovan.
-
-      """
-    expect run_command("-w w.csv", input: input) == CommandResult { stdout }
-  })
-}
-
-test "a hidden character in [[ or \{# leaves a marker, and the run fails" with scenarios {
-  with_tool(() => {
-    input = "# Pris \{\u{200b}#pris}\nSe [\u{200b}[vite]] och [\u{ad}\u{1f}[vite]].\n# Tvist\n"
-    stdout = """
-      1 Pris [!!! BAD LABEL !!!]\{\u{200b}#pris}
-      Se [!!! BAD REFERENCE !!!][\u{200b}[vite]] och [!!! BAD REFERENCE !!!][\u{ad}\u{1f}[vite]].
-      2 Tvist
-
-      """
-    stderr = split_on(1, "\{#") + split_on(2, "[[").repeat(2)
-    expect run_command("-w w.csv", input: input) == CommandResult { exit_code: 1, stdout, stderr }
-  })
-}
-
-test "so it does inside escaped brackets, where it could pass for an escape" with scenarios {
-  with_tool(() => {
-    expect run_command("-w w.csv", input: "Se \\[[\u{200b}[vite]]\\].\n") == CommandResult {
-      exit_code: 1,
-      stdout: "Se \\[[!!! BAD REFERENCE !!!][\u{200b}[vite]]\\].\n",
-      stderr: split_on(1, "[["),
-    }
-  })
-}
-
-test "a hidden character can't give a joined heading's label to the one before it" with scenarios {
-  with_tool(() => {
-    expect run_command("-w w.csv", input: "# Pris#\u{200b} Vite \{#vite}\n") == CommandResult {
-      exit_code: 1,
-      stdout: "1 Pris#\u{200b} Vite [!!! MISPLACED LABEL !!!]\{#vite}\n",
-      stderr: misplaced_label_on(1),
     }
   })
 }

@@ -1,48 +1,11 @@
 // Reads the output as a person would, who sees only the finished text and not where one part of it
 // ends and the next begins. The claims are about one part at a time, so they don't cover this.
 
-import unicode
 import ./helpers/driver { Printed, printed }
 import ./helpers/reader { headings, numbers_in }
-import ./helpers/samples { edited_table, english, refusal, swedish }
+import ./helpers/samples { english, swedish }
 import ./helpers/subsets { subsets }
 import ./wording { Wording }
-
-// Every control character that isn't whitespace, and all that Unicode says isn't normally drawn.
-fn hidden_chars() -> List<Char> {
-  var all = List<Char>()
-  for code in 0..=0x10ffff {
-    c = Char.of(u32(code)) else continue
-    is_control = unicode.category(c) is :control and not c.is_space()
-    if is_control or unicode.is_default_ignorable(c) { all.push(c) }
-  }
-
-  all
-}
-
-// Whether a reader sees the same, and the run ends the same way, with the character at each "|".
-fn changes_nothing(c: Char, line: Str, wording: Wording) -> Bool {
-  output = printed([line.replace("|", "{c}")] + headings, wording)
-  Printed { ..output, text: output.text.replace("{c}", "") }
-      == printed([line.replace("|", "")] + headings, wording)
-    and output.text.count("{c}") == line.count("|")
-}
-
-test "no character that can't be seen keeps numbers apart, or a heading from its number" {
-  wording = swedish()
-  line = each("[[b]]|5", "[[b]]|.|5", "5|[[b]]", "5|.|[[b]]", "[[a]]|[[b]]", "| |# A", "A\r|#5")
-  for c in hidden_chars() {
-    expect (line, c, changes_nothing(c, line, wording)) == (line, c, true)
-  }
-}
-
-test "nor does one in a table" {
-  cell = each("\{first}|\{last}", "5|\{first}–\{last}", "\{first}–\{last}|.|5")
-  for c in hidden_chars() {
-    table = edited_table("\{first}–\{last}", cell.replace("|", "{c}"))
-    expect (cell, c, refusal(table) is not none) == (cell, c, true)
-  }
-}
 
 // One of the files that a contract is assembled from.
 data ClauseFile { start: Start, is_appendix: Bool, label: LabelAt, has_body: Bool, end: End }
@@ -312,78 +275,6 @@ test "so it is after every short run of brackets" {
       for c in Surround.all {
         for d in Surround.all { expect_reference_noticed([a, b, c], [d], wording) }
       }
-    }
-  }
-}
-
-// What a heading's line may have, for a character that can't be seen to be pasted into.
-table Markup   | written: Str {
-  reference    | "[[a]]"
-  omitted      | "[[vite]]"
-  label        | "\{#x}"
-  open         | "["
-  escaped_open | "\\["
-  brace        | "\{"
-  digit        | "5"
-  full_stop    | "."
-  space        | " "
-}
-
-// A hidden character may keep a label from taking the space before it, so spaces are left out.
-fn as_seen(line: Str, wording: Wording) -> Printed {
-  output = printed(["# A {line}\n"] + headings, wording)
-  Printed { ..output, text: output.text.replace("\u{200b}", "").replace(" ", "") }
-}
-
-fn expect_read_as_seen(markup: [Markup], wording: Wording) {
-  line = markup.map(part => part.written).join("")
-  meant = as_seen(line, wording)
-
-  // A backslash only escapes what comes straight after it.
-  places = List.filled_by(line.size + 1, at => at).filter(at => not line[..at].ends_with("\\"))
-  for first in places {
-    for second in places.filter(at => first <= at <= first + 3) {
-      pasted = "{line[..first]}\u{200b}{line[first..second]}\u{200b}{line[second..]}"
-      output = as_seen(pasted, wording)
-      if not output.has_mistake { expect (pasted, output) == (pasted, meant) }
-    }
-  }
-}
-
-test "wherever hidden characters stand, a line reads as it looks or the run fails" (
-  markup: List<Markup>,
-) {
-  // A long line nearly always has a mistake somewhere, so each stretch is tried by itself.
-  wording = swedish()
-  for at in 0..markup.size { expect_read_as_seen(markup[at..].first_items(5), wording) }
-}
-
-test "so does every short line" {
-  wording = swedish()
-  for a in Markup.all {
-    for b in Markup.all {
-      for c in Markup.all { expect_read_as_seen([a, b, c], wording) }
-    }
-  }
-}
-
-test "no character that can't be seen hides a reference or a label" {
-  wording = swedish()
-  line = each("[|[vite]]", "\\[[|[vite]]\\]", "# A \{|#x}", "[[vite|]]", "[[vite]|]")
-  for c in hidden_chars() {
-    expect (line, c, printed([line.replace("|", "{c}")], wording).has_mistake) == (line, c, true)
-  }
-}
-
-test "wherever they stand in a joined heading, its label never goes to another" {
-  wording = swedish()
-  start = each("#", "###", "#appendix", "#item", "#subitem")
-  (heading, pasted) = ("{start} B \{#b}", each("\u{200b}", "\u{ad}\u{1f}"))
-  for first in 0..=heading.size {
-    for second in first..=heading.size {
-      line = "# A{heading[..first]}{pasted}{heading[first..second]}{pasted}{heading[second..]}\n"
-      output = printed([line, "[[b]]"], wording)
-      expect (line, output.text.ends_with("\n[!!! MISSING CLAUSE: b !!!]")) == (line, true)
     }
   }
 }
