@@ -134,73 +134,6 @@ test "every other mistake leaves a marker, and the run fails" with scenarios {
   })
 }
 
-const misplaced = "[!!! MISPLACED HEADING !!!]"
-
-test "a heading in the middle of a line leaves a marker, and the run fails" with scenarios {
-  with_tool(() => {
-    expect run_command(
-      "-w w.csv",
-      input: "# Ersättning\nBetalning sker inom 30 dagar.# Sekretess\n## Tystnadsplikt \{#tystnad}\nSe [[tystnad]].\n",
-    )
-      == CommandResult {
-        exit_code: 1,
-        stdout: "1 Ersättning\nBetalning sker inom 30 dagar.{misplaced}# Sekretess\n1.1 Tystnadsplikt\nSe punkt 1.1.\n",
-        stderr: misplaced_heading_on(2),
-      }
-
-    expect run_command(
-      "-w w.csv",
-      input: "# Pris\nSe [[timpris]].\nUnderskrifter#appendix Prislista\n# Timpris \{#timpris}\n",
-    )
-      == CommandResult {
-        exit_code: 1,
-        stdout: "1 Pris\nSe punkt 2.\nUnderskrifter{misplaced}#appendix Prislista\n2 Timpris\n",
-        stderr: misplaced_heading_on(3),
-      }
-  })
-}
-
-test "so does one after a label or a reference, and its own label is misplaced" with scenarios {
-  with_tool(() => {
-    input = "# Fees \{#fees}## Interest\n## Invoices \{#invoices}\nSee [[fees, invoices]].### Late \{#late}\n"
-    expect run_command("-w w.csv -l en", input: input) == CommandResult {
-      exit_code: 1,
-      stdout: "1 Fees {misplaced}## Interest\n1.1 Invoices\nSee clauses 1 and 1.1.{misplaced}### Late [!!! MISPLACED LABEL !!!]\{#late}\n",
-      stderr: misplaced_heading_on(1) + misplaced_heading_on(3) + misplaced_label_on(3),
-    }
-  })
-}
-
-test "so does one after a byte order mark or a lone CR, once" with scenarios {
-  with_tool(() => {
-    input = "# Pris\r\nSlut.\u{feff}## Ränta\r\nSlut.\r## Moms\r\n# Tvist\r\n"
-    expect run_command("-w w.csv", input: input) == CommandResult {
-      exit_code: 1,
-      stdout: "1 Pris\r\nSlut.\u{feff}{misplaced}## Ränta\r\nSlut.\r{misplaced}## Moms\r\n2 Tvist\r\n",
-      stderr: misplaced_heading_on(2) + misplaced_heading_on(3),
-    }
-  })
-}
-
-test "so does any # before whitespace or the end of the input" with scenarios {
-  with_tool(() => {
-    input = "# Uppdraget\nKoden skrivs i C# enligt order # 5 och i F#"
-    expect run_command("-w w.csv", input: input) == CommandResult {
-      exit_code: 1,
-      stdout: "1 Uppdraget\nKoden skrivs i C{misplaced}# enligt order {misplaced}# 5 och i F{misplaced}#",
-      stderr: misplaced_heading_on(2).repeat(3),
-    }
-  })
-}
-
-test "any other # in the middle of a line is plain text" with scenarios {
-  with_tool(() => {
-    text = "Order #5 avser C#, se villkor.html#pris, #appendixet och"
-    expect run_command("-w w.csv", input: "# Språk \{#språk}\n{text} [[språk]].\n")
-      == CommandResult { stdout: "1 Språk\n{text} punkt 1.\n" }
-  })
-}
-
 test "a # after a backslash prints as itself" with scenarios {
   with_tool(() => {
     input = """

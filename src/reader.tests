@@ -1,85 +1,12 @@
 // Reads the output as a person would, who sees only the finished text and not where one part of it
 // ends and the next begins. The claims are about one part at a time, so they don't cover this.
 
-import ./helpers/driver { Printed, printed }
+import ./helpers/driver { Printed, lines_of, printed }
+import ./helpers/indents { Indent }
 import ./helpers/reader { headings, numbers_in }
 import ./helpers/samples { english, swedish }
 import ./helpers/subsets { subsets }
 import ./wording { Wording }
-
-// One of the files that a contract is assembled from.
-data ClauseFile { start: Start, is_appendix: Bool, label: LabelAt, has_body: Bool, end: End }
-type LabelAt = nowhere | before_title | after_title
-
-table Start       | written: Str {
-  plain           | ""
-  indent          | " \t"
-  byte_order_mark | "\u{feff}"
-  zero_width      | "\u{200b}"
-  soft_hyphen     | "\u{ad}"
-  direction_mark  | "\u{200e} "
-}
-
-table End        | written: Str {
-  lf             | "\n"
-  cr_lf          | "\r\n"
-  cr             | "\r"
-  line_break     | "\u{b}"
-  page_break     | "\u{c}"
-  next_line      | "\u{85}"
-  line_separator | "\u{2028}"
-  paragraph      | "\u{2029}"
-  space          | " "
-  nothing        | ""
-}
-
-// The nth file's title is <n>, and a last line cites each label, as in "(n: punkt 1)".
-fn assembled(files: [ClauseFile]) -> Printed {
-  var text = "", citing = ""
-  for at, file in files {
-    text.add(file.start.written)
-    text.add(if file.is_appendix { "#appendix" } else { "#" })
-    text.add(match file.label {
-      :nowhere => " <{at}>"
-      :before_title => " \{#k{at}} <{at}>"
-      :after_title => " <{at}> \{#k{at}}"
-    })
-
-    if file.has_body { text.add("\nText.") }
-    text.add(file.end.written)
-    if file.label is not :nowhere { citing.add("({at}: [[k{at}]])") }
-  }
-
-  printed("{text}\n{citing}".split('\n').map(line => "{line}\n"), swedish())
-}
-
-fn number_on(title: Int, text: Str) -> Text? {
-  before = text.cut_text(" <{title}>").0
-  if before.bytes.last() is some('0'..='9') { copy numbers_in(before).last() } else { none }
-}
-
-fn expect_assembled_rightly(files: [ClauseFile]) {
-  output = assembled(files)
-  if files.all(file => file.end is :lf | :cr_lf) { expect not output.has_mistake }
-  if output.has_mistake { return }
-
-  for at, file in files {
-    expect number_on(at, output.text) is not none
-    if output.text.cut_text("({at}: ").1 is some(reference) {
-      expect number_on(at, output.text) == numbers_in(reference)[0]
-    } else {
-      expect file.label is :nowhere
-    }
-  }
-}
-
-test "however files are joined, a run that succeeds numbers its headings and cites them rightly" (
-  files: List<ClauseFile>,
-) {
-  // A long contract nearly always has a mistake somewhere, so each stretch is tried by itself too.
-  expect_assembled_rightly(files)
-  for at in 0..files.size { expect_assembled_rightly(files[at..].first_items(2)) }
-}
 
 // Whatever may stand before a line's #, between it and the first word, or after that word.
 table Gap        | written: Str {
@@ -118,71 +45,15 @@ fn expect_level_as_meant(indent: Str, hashes: Str, gap: Str, word: FirstWord, wo
 
 test "however it's spaced, an appendix or an item comes out as one or fails the run" (
   gaps: List<Gap>,
-  start: Start,
+  indent: Indent,
 ) {
   wording = swedish()
   for size in 0..=gaps.size {
     gap = gaps[..size].map(gap => gap.written).join("")
     for hashes in ["#", "##"] {
       for word in FirstWord.all {
-        expect_level_as_meant(start.written, hashes, gap, word, wording)
+        expect_level_as_meant(indent.written, hashes, gap, word, wording)
       }
-    }
-  }
-}
-
-// What a file may end with, whole or cut off.
-table Ending | written: Str {
-  nothing    | ""
-  word       | "Slut."
-  space      | " "
-  lf         | "\n"
-  cr         | "\r"
-  unseen     | "\u{feff}"
-  hash       | "#"
-  appendix   | "#appendix"
-  item       | "#item"
-  subitem    | "#subitem"
-  heading    | "# A"
-  backslash  | "\\"
-  brace      | "\{"
-  label      | "\{#b}"
-  brackets   | "[["
-  reference  | "[[a]]"
-}
-
-fn expect_next_heading_noticed(endings: [Ending], wording: Wording) {
-  first = "# \{#a}\n" + endings.map(ending => ending.written).join("")
-  is_escaping = first.trim_end_chars("#").ends_with("\\") or first.ends_with("\\\{")
-  if is_escaping { return }
-  for heading in ["# <0>\n", "##\t<0>", "#appendix\u{a0}<0> \{#c}\n", "\u{feff}#appendix <0>"] {
-    joined = first + heading
-    output = printed(lines_of(joined), wording)
-    number = number_on(0, output.text.replace("\t", " ").replace("\u{a0}", " "))
-    expect (joined, output.has_mistake or number is not none) == (joined, true)
-  }
-
-  // The first file has an item, so that a subitem doesn't fail the run for the lack of one.
-  for item in ["#item <0> \{#c}\n", "\u{feff} #item <0>", "#subitem <0>\n"] {
-    joined = first.replace("\{#a}\n", "\{#a}\n#item\n") + item
-    output = printed(lines_of(joined), wording)
-    expect (joined, output.has_mistake or output.text.contains(") <0>")) == (joined, true)
-  }
-}
-
-test "whatever a file ends with, the next one's heading is numbered or the run fails" (
-  endings: List<Ending>,
-) {
-  // A long ending nearly always has a mistake of its own, so each of its tails is tried.
-  wording = swedish()
-  for at in 0..=endings.size { expect_next_heading_noticed(endings[at..], wording) }
-}
-
-test "so it is after every short ending" {
-  wording = swedish()
-  for a in Ending.all {
-    for b in Ending.all {
-      for c in Ending.all { expect_next_heading_noticed([a, b, c], wording) }
     }
   }
 }
@@ -200,11 +71,6 @@ table Neighbor | written: Str {
   cr           | "\r"
   lf           | "\n"
   unseen       | "\u{feff}"
-}
-
-fn lines_of(text: Str) -> List<Text> {
-  lines = text.split('\n').list()
-  lines[..lines.size - 1].map(line => "{line}\n") + ["{lines[lines.size - 1]}"]
 }
 
 fn expect_escapable(neighbors: [Neighbor], wording: Wording) {

@@ -39,3 +39,9 @@ pub fn printed_by_line(lines: [Text], wording: Wording, is_short: Bool = false) 
   batches.push([])
   printed_in_batches(batches, wording, is_short).map(step => step.text)
 }
+
+// Splits the text as the command would, with each line keeping its ending.
+pub fn lines_of(text: Str) -> List<Text> {
+  lines = text.split('\n').list()
+  lines[..lines.size - 1].map(line => "{line}\n") + ["{lines[lines.size - 1]}"]
+}
