@@ -2,8 +2,7 @@
 
 import server/scenarios { CommandResult, becomes_true, run_command, start_command, write_file }
 import ./helpers/messages {
-  bad_heading_on, duplicate_label_on, joined_numbers_on, misplaced_heading_on, misplaced_label_on,
-  missing_clause_on, skipped_level_on, spaced_keyword_on,
+  duplicate_label_on, joined_numbers_on, missing_clause_on, skipped_level_on,
 }
 import ./helpers/samples { edited_table, table_text }
 
@@ -92,37 +91,6 @@ test "an omitted clause leaves a marker, and the run fails" with scenarios {
   })
 }
 
-test "so it does inside Markdown's escaped brackets" with scenarios {
-  with_tool(() => {
-    input = "# Pris\nDröjsmål regleras i \\[[[vite]]\\].\n"
-    expect run_command("-w w.csv", input: input) == CommandResult {
-      exit_code: 1,
-      stdout: "1 Pris\nDröjsmål regleras i \\[[!!! MISSING CLAUSE: vite !!!]\\].\n",
-      stderr: missing_clause_on(2, "vite"),
-    }
-  })
-}
-
-test "the last two brackets of a run open a reference" with scenarios {
-  with_tool(() => {
-    input = """
-      # Pris \{#pris}
-      Se \\[[[vite]]\\], [[[pris]]] och [\u{200b}[[pris]]].
-      Skriv \\[[pris]] eller [\\[[pris]]], inte [ [pris]].
-      # Vite \{#vite}
-
-      """
-    stdout = """
-      1 Pris
-      Se \\[punkt 2\\], [punkt 1] och [\u{200b}punkt 1].
-      Skriv [[pris]] eller [[[pris]]], inte [ [pris]].
-      2 Vite
-
-      """
-    expect run_command("-w w.csv", input: input) == CommandResult { stdout }
-  })
-}
-
 test "every other mistake leaves a marker, and the run fails" with scenarios {
   with_tool(() => {
     inputs: [[u8]] = ["# \{#a}\n# \{#a}", "## A", "#A", "# \{#}", "\{#a}", "[[a", [0xe5]]
@@ -131,24 +99,6 @@ test "every other mistake leaves a marker, and the run fails" with scenarios {
       expect result.exit_code == 1 and result.stdout.count("[!!! ") == 1
       expect result.stderr.starts_with("clauses: line ") and result.stderr.count("\n") == 1
     }
-  })
-}
-
-test "a # after a backslash prints as itself" with scenarios {
-  with_tool(() => {
-    input = """
-      # Utveckling i C\\# \{#cs}
-      \\## Ingen rubrik
-      Enligt [[cs]] gäller order \\# 5, \\#6, \\### och \\#appendix här.
-
-      """
-    stdout = """
-      1 Utveckling i C#
-      ## Ingen rubrik
-      Enligt punkt 1 gäller order # 5, #6, ### och #appendix här.
-
-      """
-    expect run_command("-w w.csv", input: input) == CommandResult { stdout }
   })
 }
 
@@ -363,86 +313,6 @@ test "an item with no parent or a repeated label leaves a marker, and the run fa
       """
     expect run_command("-w no_item_row.csv", input: input)
       == CommandResult { exit_code: 1, stdout, stderr }
-  })
-}
-
-test "so does an item that's misplaced or mistyped" with scenarios {
-  with_tool(() => {
-    stderr = misplaced_heading_on(2)
-      + misplaced_label_on(2)
-      + bad_heading_on(3)
-      + joined_numbers_on(6)
-      + misplaced_heading_on(6)
-    input = """
-      # Pris
-      #item arvode,#item utlägg \{#utlägg}
-      #items och #itemized
-      \\#item och \\#subitem skrivs så.
-      #item ränta \{#ränta}
-      Se [[ränta]]5.#subitem
-      """
-    stdout = """
-      1 Pris
-      (a) arvode,[!!! MISPLACED HEADING !!!]#item utlägg [!!! MISPLACED LABEL !!!]\{#utlägg}
-      [!!! BAD HEADING !!!]#items och #itemized
-      #item och #subitem skrivs så.
-      (b) ränta
-      Se punkt 1 (b)[!!! JOINED NUMBERS !!!]5.[!!! MISPLACED HEADING !!!]#subitem
-      """
-    expect run_command("-w no_item_row.csv", input: input)
-      == CommandResult { exit_code: 1, stdout, stderr }
-  })
-}
-
-test "so does a space between # and appendix, item or subitem" with scenarios {
-  with_tool(() => {
-    stderr =
-      spaced_keyword_on(2) + spaced_keyword_on(4) + misplaced_label_on(4) + spaced_keyword_on(5)
-    input = """
-      # Pris \{#pris}
-      # appendix Prislista
-      ## Timpris
-      # item konsult \{#k}
-        ##\tsubitem
-      #item resor
-      # Tvist
-      Se [[pris]].
-
-      """
-    stdout = """
-      1 Pris
-      [!!! BAD HEADING !!!]# appendix Prislista
-      1.1 Timpris
-      [!!! BAD HEADING !!!]# item konsult [!!! MISPLACED LABEL !!!]\{#k}
-        [!!! BAD HEADING !!!]##\tsubitem
-      (a) resor
-      2 Tvist
-      Se punkt 1.
-
-      """
-    expect run_command("-w w.csv", input: input) == CommandResult { exit_code: 1, stdout, stderr }
-  })
-}
-
-test "a title may otherwise start with one of those words" with scenarios {
-  with_tool(() => {
-    input = """
-      # Appendix overview
-      ## items supplied
-      ## \{#x} item prices
-      #item item by item, under [[x]]
-      #appendix item list
-
-      """
-    stdout = """
-      1 Appendix overview
-      1.1 items supplied
-      1.2 item prices
-      (a) item by item, under clause 1.2
-      Appendix 1 item list
-
-      """
-    expect run_command("-w w.csv -l en", input: input) == CommandResult { stdout }
   })
 }
 

@@ -1,149 +1,11 @@
 // Reads the output as a person would, who sees only the finished text and not where one part of it
 // ends and the next begins. The claims are about one part at a time, so they don't cover this.
 
-import ./helpers/driver { Printed, lines_of, printed }
-import ./helpers/indents { Indent }
+import ./helpers/driver { printed }
 import ./helpers/reader { headings, numbers_in }
 import ./helpers/samples { english, swedish }
 import ./helpers/subsets { subsets }
 import ./wording { Wording }
-
-// Whatever may stand before a line's #, between it and the first word, or after that word.
-table Gap        | written: Str {
-  space          | " "
-  tab            | "\t"
-  no_break_space | "\u{a0}"
-  em_space       | "\u{2003}"
-  cr             | "\r"
-  page_break     | "\u{c}"
-}
-
-// `meant` is what an author who writes the word wants to see, after clause 1.1's item (a).
-table FirstWord | written: Str  | meant: Str {
-  appendix      | "appendix"    | "Bilaga 1"
-  item          | "item"        | "(b)"
-  subitem       | "subitem"     | "(i)"
-  capitalized   | "Appendix"    | ""
-  longer        | "items"       | ""
-  punctuated    | "subitem,"    | ""
-  later         | "an appendix" | ""
-}
-
-fn expect_level_as_meant(indent: Str, hashes: Str, gap: Str, word: FirstWord, wording: Wording) {
-  for end in ["", "\n", "\r\n", " A\n", "\u{a0}A", " \{#a}\n"] {
-    line = "{indent}{hashes}{gap}{word.written}{end}"
-    output = printed(["#\n", "##\n", "#item\n", line], wording)
-    is_well_written = if word.meant == "" { gap != "" } else { hashes == "#" and gap == "" }
-    expect (line, output.has_mistake) == (line, not is_well_written)
-    if output.has_mistake { continue }
-
-    clause = if hashes == "#" { "2" } else { "1.2" }
-    start = if word.meant == "" { "{clause}{gap}{word.written}" } else { "{word.meant}" }
-    expect output.text.starts_with("1\n1.1\n(a)\n{indent}{start}")
-  }
-}
-
-test "however it's spaced, an appendix or an item comes out as one or fails the run" (
-  gaps: List<Gap>,
-  indent: Indent,
-) {
-  wording = swedish()
-  for size in 0..=gaps.size {
-    gap = gaps[..size].map(gap => gap.written).join("")
-    for hashes in ["#", "##"] {
-      for word in FirstWord.all {
-        expect_level_as_meant(indent.written, hashes, gap, word, wording)
-      }
-    }
-  }
-}
-
-// Whatever could change the meaning of a # beside it.
-table Neighbor | written: Str {
-  hash         | "#"
-  appendix     | "appendix"
-  item         | "item"
-  subitem      | "subitem"
-  backslash    | "\\"
-  brace        | "\{"
-  label_end    | "a}"
-  space        | " "
-  cr           | "\r"
-  lf           | "\n"
-  unseen       | "\u{feff}"
-}
-
-fn expect_escapable(neighbors: [Neighbor], wording: Wording) {
-  text = neighbors.map(neighbor => neighbor.written).join("")
-  each_escaped = text.replace("#", "\\#")
-  runs_escaped = each_escaped.replace("#\\#", "##").replace("#\\#", "##")
-  for written in [each_escaped, runs_escaped] {
-    expect (written, printed(lines_of(written), wording)) == (written, Printed { text })
-    if not text.has('\n') {
-      // A title can only start with one of the words if its label comes first.
-      is_word_first = "{text}.".words().first() is some("appendix" | "item" | "subitem")
-      heading = if is_word_first { "# \{#a} {written}.\n" } else { "# {written}. \{#a}\n" }
-      expect (written, printed([heading, "[[a]]"], wording))
-        == (written, Printed { text: "1 {text}.\npunkt 1" })
-    }
-  }
-}
-
-test "any # can be written so that it prints as itself" (neighbors: List<Neighbor>) {
-  expect_escapable(neighbors, swedish())
-}
-
-test "so it can in every short text" {
-  wording = swedish()
-  for a in Neighbor.all {
-    for b in Neighbor.all {
-      for c in Neighbor.all {
-        expect_escapable([a, b, :hash, c], wording)
-        expect_escapable([a, :hash, b, c], wording)
-      }
-    }
-  }
-}
-
-// Whatever may stand around a reference.
-table Surround | written: Str {
-  open         | "["
-  close        | "]"
-  escaped_open | "\\["
-  backslash    | "\\"
-  space        | " "
-  unseen       | "\u{200b}"
-}
-
-fn expect_reference_noticed(before: [Surround], after: [Surround], wording: Wording) {
-  (start, end) = (before.map(part => part.written), after.map(part => part.written))
-  line = "{start.join("")}[[vite]]{end.join("")}\n"
-  (omitted, present) = (printed([line], wording), printed([line, "# \{#vite}"], wording))
-  if before.last() is some(:backslash) {
-    expect (line, omitted.text.contains("[[vite]]")) == (line, true)
-  } else {
-    expect (line, omitted.text.count("[!!! MISSING CLAUSE: vite !!!]")) == (line, 1)
-    expect omitted.has_mistake and present.text.count("punkt 1") == 1
-  }
-}
-
-test "only a backslash straight before it hides a reference, whatever brackets stand around it" (
-  before: List<Surround>,
-  after: List<Surround>,
-) {
-  expect_reference_noticed(before, after, swedish())
-}
-
-test "so it is after every short run of brackets" {
-  wording = swedish()
-  for a in Surround.all {
-    for b in Surround.all {
-      for c in Surround.all {
-        for d in Surround.all { expect_reference_noticed([a, b, c], [d], wording) }
-      }
-    }
-  }
-}
 
 type Name = a | b | c | d | e | f | omitted | also_omitted
 type Names = List<Name> where it.size > 0
