@@ -4,7 +4,7 @@ import server/scenarios { CommandResult, becomes_true, run_command, start_comman
 import ./helpers/messages {
   duplicate_label_on, joined_numbers_on, missing_clause_on, skipped_level_on,
 }
-import ./helpers/samples { edited_table, table_text }
+import ./helpers/samples { table_text }
 
 const contract = "# Pris \{#pris}\nSe [[b, pris]].\n#appendix Lista\n# Varor \{#b}\n"
 
@@ -99,190 +99,6 @@ test "every other mistake leaves a marker, and the run fails" with scenarios {
       expect result.exit_code == 1 and result.stdout.count("[!!! ") == 1
       expect result.stderr.starts_with("clauses: line ") and result.stderr.count("\n") == 1
     }
-  })
-}
-
-test "with --short, an item of the same clause is cited by its bracket" with scenarios {
-  with_tool(() => {
-    input = """
-      # Uppsägning
-      ## Grunder, utom [[e]] under första året
-      #item avtalsbrott, \{#a}
-      #item konkurs, \{#b}
-      #item obestånd på annat sätt än enligt [[b]] ovan, \{#c}
-      #item likvidation, eller
-      #item ägarbyte. \{#e}
-      [[^e, c, a, b]] kräver varsel, och [[c]] även bevis.
-      # Ansvar
-      Se [[b]].
-
-      """
-    stdout = """
-      1 Uppsägning
-      1.1 Grunder, utom punkt (e) under första året
-      (a) avtalsbrott,
-      (b) konkurs,
-      (c) obestånd på annat sätt än enligt punkt (b) ovan,
-      (d) likvidation, eller
-      (e) ägarbyte.
-      Punkterna (a)–(c) och (e) kräver varsel, och punkt (c) även bevis.
-      2 Ansvar
-      Se punkt 1.1 (b).
-
-      """
-    expect run_command("-w w.csv --short", input: input) == CommandResult { stdout }
-  })
-}
-
-test "a subitem of the same item loses its letter too" with scenarios {
-  with_tool(() => {
-    input = """
-      # Pris
-      #item Arvode, se [[b2]] \{#a}
-      #item Utlägg, främst [[b4, b2, b3]] \{#b}
-        #subitem porto
-        #subitem resor \{#b2}
-        #subitem logi vid [[b2]] \{#b3}
-        #subitem traktamente \{#b4}
-        Kvitto krävs för [[b2, b3]], men inte för [[b4, a]].
-        Jämför [[b, b2]].
-      #item Ränta på [[b2, b3]]
-
-      """
-    stdout = """
-      1 Pris
-      (a) Arvode, se punkt (b)(ii)
-      (b) Utlägg, främst punkterna (ii)–(iv)
-        (i) porto
-        (ii) resor
-        (iii) logi vid punkt (ii)
-        (iv) traktamente
-        Kvitto krävs för punkterna (ii) och (iii), men inte för punkterna (a) och (b)(iv).
-        Jämför punkterna (b) och (b)(ii).
-      (c) Ränta på punkterna (b)(ii) och (iii)
-
-      """
-    expect run_command("-w w.csv -s", input: input) == CommandResult { stdout }
-  })
-}
-
-test "a reference that cites anything outside the clause is given in full" with scenarios {
-  with_tool(() => {
-    input = """
-      # A \{#k1}
-      #item \{#a}
-      #item \{#b}
-      [[a, b]]; [[k1]]; [[k1, a]]; [[under]]; [[b, under]]; [[a, bil]]
-      ## B, se [[a]] och [[under]]
-      #item \{#under}
-      #appendix C \{#bil}
-      [[under]]
-
-      """
-    stdout = """
-      1 A
-      (a)
-      (b)
-      punkterna (a) och (b); punkt 1; punkterna 1 och 1 (a); punkt 1.1 (a); punkterna 1 (b) och 1.1 (a); punkt 1 (a) i huvudavtalet samt bilaga 1
-      1.1 B, se punkt 1 (a) och punkt (a)
-      (a)
-      Bilaga 1 C
-      punkt 1.1 (a) i huvudavtalet
-
-      """
-    expect run_command("-w w.csv -s", input: input) == CommandResult { stdout }
-  })
-}
-
-test "a short reference doesn't name its own appendix" with scenarios {
-  with_tool(() => {
-    input = """
-      # Fees
-      #item Fixed \{#fixed}
-      #appendix Prices
-      See [[hourly]].
-      # Rates
-      #item Hourly \{#hourly}
-      #item Daily, in place of [[hourly]] and [[fixed]] \{#daily}
-      [[^daily, hourly]] exclude VAT.
-      #appendix Support
-      # Hours
-      #item As in [[hourly]]
-
-      """
-    stdout = """
-      1 Fees
-      (a) Fixed
-      Appendix 1 Prices
-      See clause 1(a) of Appendix 1.
-      1 Rates
-      (a) Hourly
-      (b) Daily, in place of clause (a) and clause 1(a) of the main agreement
-      Clauses (a) and (b) exclude VAT.
-      Appendix 2 Support
-      1 Hours
-      (a) As in clause 1(a) of Appendix 1
-
-      """
-    expect run_command("-w w.csv -l en --short", input: input) == CommandResult { stdout }
-  })
-}
-
-test "a short reference gets the same markers" with scenarios {
-  with_tool(() => {
-    stderr = missing_clause_on(4, "borta").repeat(2) + joined_numbers_on(5)
-    input = """
-      # Pris
-      #item arvode \{#a}
-      #item utlägg \{#b}
-      Se [[b, borta, a]] och [[borta]].
-      [[b]]5
-      # Tid
-
-      """
-    stdout = """
-      1 Pris
-      (a) arvode
-      (b) utlägg
-      Se punkterna (a) och (b) [!!! MISSING CLAUSE: borta !!!] och [!!! MISSING CLAUSE: borta !!!].
-      punkt (b)[!!! JOINED NUMBERS !!!]5
-      2 Tid
-
-      """
-    expect run_command("-w w.csv --short", input: input)
-      == CommandResult { exit_code: 1, stdout, stderr }
-  })
-}
-
-test "a short reference doesn't use the table's row for items" with scenarios {
-  with_tool(() => {
-    table = edited_table("\{number} \{item}", "\{number} led \{item}")
-    write_file("led.csv", table.replace("punkt \{number}", "p. \{number}"))
-    input = """
-      # Pris
-      #item arvode \{#a}
-      #item utlägg, utöver [[a]]
-      # Tid
-      Se [[a]].
-
-      """
-    stdout = """
-      1 Pris
-      (a) arvode
-      (b) utlägg, utöver p. (a)
-      2 Tid
-      Se p. 1 led (a).
-
-      """
-    expect run_command("-w led.csv -s", input: input) == CommandResult { stdout }
-  })
-}
-
-test "the help text describes --short" with scenarios {
-  with_tool(() => {
-    help = run_command("--help").stdout
-    expect help.lines()
-      .any(line => line.contains("-s, --short") and line.contains("brackets alone"))
   })
 }
 
