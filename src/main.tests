@@ -1,14 +1,13 @@
-// These tests run the real main on a simulated machine.
+// These tests run the real main on a simulated machine. They're about its options, its input and
+// its output. The tests of a contract's rules are in src/subjects/.
 
 import server/scenarios { CommandResult, becomes_true, run_command, start_command, write_file }
-import ./helpers/messages {
-  duplicate_label_on, joined_numbers_on, missing_clause_on, skipped_level_on,
-}
+import ./helpers/messages { joined_numbers_on }
 import ./helpers/samples { table_text }
 
 const contract = "# Pris \{#pris}\nSe [[b, pris]].\n#appendix Lista\n# Varor \{#b}\n"
 
-// The tests in src/subjects/ use this too.
+// Sets up a machine where `run_command` runs the program, and w.csv is the supplied table.
 pub fn with_tool(scene: fn()) {
   table = table_text()
   files: [(Str, [u8])] = [
@@ -19,6 +18,8 @@ pub fn with_tool(scene: fn()) {
   ]
   scenarios.run(main, autostart: false, files: files, scene)
 }
+
+// Options and files
 
 test "a contract comes from a file or standard input, in either language" with scenarios {
   with_tool(() => {
@@ -34,6 +35,20 @@ test "a contract comes from a file or standard input, in either language" with s
     }
   })
 }
+
+test "a run that can't start prints nothing" with scenarios {
+  with_tool(() => {
+    expect run_command("-w header_only.csv in")
+      == CommandResult { exit_code: 2, stderr: "clauses: header_only.csv: clause has no row\n" }
+    expect run_command("-w none in")
+      == CommandResult { exit_code: 2, stderr: "clauses: none: no such file or folder\n" }
+    expect run_command("-w w.csv none")
+      == CommandResult { exit_code: 2, stderr: "clauses: none: no such file or folder\n" }
+    expect run_command("in").exit_code == 2
+  })
+}
+
+// Copying text
 
 test "text without markup comes out byte for byte" with scenarios {
   with_tool(() => {
@@ -81,51 +96,7 @@ fn result_with_joins(stdout: Str, lines: [Int]) -> CommandResult {
   CommandResult { exit_code: if lines.is_empty() { 0 } else { 1 }, stdout, stderr }
 }
 
-test "an omitted clause leaves a marker, and the run fails" with scenarios {
-  with_tool(() => {
-    expect run_command("-w w.csv", input: "# A\nSe [[vite]].\n# B\n") == CommandResult {
-      exit_code: 1,
-      stdout: "1 A\nSe [!!! MISSING CLAUSE: vite !!!].\n2 B\n",
-      stderr: missing_clause_on(2, "vite"),
-    }
-  })
-}
-
-test "every other mistake leaves a marker, and the run fails" with scenarios {
-  with_tool(() => {
-    inputs: [[u8]] = ["# \{#a}\n# \{#a}", "## A", "#A", "# \{#}", "\{#a}", "[[a", [0xe5]]
-    for input in inputs {
-      result = run_command("-w w.csv", input: input)
-      expect result.exit_code == 1 and result.stdout.count("[!!! ") == 1
-      expect result.stderr.starts_with("clauses: line ") and result.stderr.count("\n") == 1
-    }
-  })
-}
-
-test "held mistakes are reported in order, each with its own line" with scenarios {
-  with_tool(() => {
-    result = run_command("-w w.csv", input: "\n[[x, a, y]]\n## \{#a}\n\n# \{#a} [[x]]\n# B")
-    expect result.exit_code == 1
-    expect result.stderr
-      == missing_clause_on(2, "x")
-        + missing_clause_on(2, "y")
-        + skipped_level_on(3)
-        + duplicate_label_on(5, "a")
-        + missing_clause_on(5, "x")
-  })
-}
-
-test "a run that can't start prints nothing" with scenarios {
-  with_tool(() => {
-    expect run_command("-w header_only.csv in")
-      == CommandResult { exit_code: 2, stderr: "clauses: header_only.csv: clause has no row\n" }
-    expect run_command("-w none in")
-      == CommandResult { exit_code: 2, stderr: "clauses: none: no such file or folder\n" }
-    expect run_command("-w w.csv none")
-      == CommandResult { exit_code: 2, stderr: "clauses: none: no such file or folder\n" }
-    expect run_command("in").exit_code == 2
-  })
-}
+// Reading and writing
 
 test "output flows while the input is still open" with scenarios {
   with_tool(() => {
