@@ -28,23 +28,23 @@ const parentheses = ascii_set("()")
 // The items go from (a) to (x). Item (b) has two subitems, and (h) has six.
 const long_clause: List<Int> = [0, 2, 0, 0, 0, 0, 0, 6] + List.filled(16, 0)
 
-test "the ninth item and a first subitem don't both become (i)" {
+test "with --short, the ninth item and a first subitem don't both become (i)" {
   here = each("h", "h.i", "h.vi")
   expect worded("i", here, long_clause) == "punkt 1 (i)"
   expect worded("h.i", here, long_clause) == "punkt (h)(i)"
 }
 
-test "nor could they if the other one came later" {
+test "a short reference isn't a bare (i) if its lookalike may still come" {
   expect worded("a.i", "a.i", [1]) == "punkt (a)(i)"
   expect worded("i", "j", long_clause) == "punkt 1 (i)"
 }
 
-test "the ninth item is short where there can't be such a subitem" {
+test "the ninth item is a bare (i) where there can't be a subitem (i)" {
   expect worded("i", each("1", "a", "g"), long_clause) == "punkt (i)"
   expect worded("v", "b", long_clause) == "punkt (v)"
 }
 
-test "one bracket that can't be mistaken settles a list" {
+test "one bracket that can't be mistaken settles a short list" {
   expect worded("h.i, h.ii", "h", long_clause) == "punkterna (i) och (ii)"
   expect worded("h.i, h.ii, h.iii", "h", long_clause) == "punkterna (i)–(iii)"
   expect worded("h, i", "h", long_clause) == "punkterna (h) och (i)"
@@ -62,7 +62,7 @@ test "a bracket after a subitem isn't left to be either its sibling or an item" 
   expect worded("b.ii, c", here, long_clause) == "punkterna (b)(ii) och (c)"
 }
 
-test "other brackets are only in doubt once a list has got that far" {
+test "(c) and (ii) are only in doubt once the subitems or the items have got that far" {
   expect worded("c", "d.xcix", [0, 0, 0, 99]) == "punkt (c)"
   expect worded("c", "d.c", [0, 0, 0, 100]) == "punkt 1 (c)"
   expect worded("c", "a", [100, 0, 0]) == "punkt 1 (c)"

@@ -124,13 +124,13 @@ test "a run of # in the middle of a line gets one marker, straight before it" {
   expect parse_line(before + run) == [:text(before), misplaced, :text(run)]
 }
 
+test "after a line break that isn't LF, any run of # is a misplaced heading" {
+  expect parse_line("a\r##5") == [:text("a\r"), misplaced, :text("##5")]
+}
+
 test "a longer word after a # in the middle of a line is plain text" {
   line = each("a#items B", "a#subitem, B", "a#appendixitem B", "a#sub B")
   expect parse_line(line) == [:text(line)]
-}
-
-test "after a line break that isn't LF, any run of # does" {
-  expect parse_line("a\r##5") == [:text("a\r"), misplaced, :text("##5")]
 }
 
 test "a # that's part of other markup isn't a misplaced heading" {

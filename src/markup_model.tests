@@ -240,7 +240,7 @@ test "any jumble of markup keeps its text and hides its label" (picks: List<Frag
 }
 
 // Random jumbles seldom close their markup.
-test "so does every short jumble, on a heading or inside markup" {
+test "every short jumble keeps its text and hides its label, on a heading or inside markup" {
   (start, end) = each(("", ""), ("# ", "\n"), ("# \{#", "} A"), ("[[", "]]"))
   for a in fragments {
     for b in fragments {

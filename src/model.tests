@@ -393,7 +393,10 @@ test "after every line, just what the model says has come out" (
 }
 
 // Most random contracts cite an omitted clause early on, and then hold all the rest.
-test "so it has when every clause that's cited exists" (lines: List<Line>, language: Language) {
+test "a contract in which every cited clause exists matches the model after every line" (
+  lines: List<Line>,
+  language: Language,
+) {
   labels = entries_of(lines, language).filter_map(entry => Target.of(try entry.label))
   var whole = copy lines
   for edit line in whole {
@@ -425,7 +428,7 @@ test "every list of clauses from one contract matches the model" {
   expect_every_list_as_model(kinds, language)
 }
 
-test "so does every list of items" {
+test "every list of items from one contract matches the model" {
   kinds: [Kind] = each(
     [:clause, :item, :item, :subitem, :subitem, :subitem, :item, :item, :item, :subclause],
     [:item, :clause, :subitem, :item, :subclause, :item, :appendix, :item, :clause, :item],
@@ -434,14 +437,14 @@ test "so does every list of items" {
   expect_every_list_as_model(kinds, each(Language.all))
 }
 
-test "so does a clause with over a hundred items or subitems" {
+test "a clause with over a hundred items or subitems matches the model" {
   kind = each(Kind.item, Kind.subitem)
   expect_same_as_model(List.filled(110, Line { kind }), :sv)
 }
 
 // Random contracts seldom get as far as a ninth item. Here, only the places in `labeled` have
 // labels.
-test "so does every short list of brackets that look alike" {
+test "every short list of brackets that look alike matches the model" {
   kinds = [Kind.clause]
     + List.filled(8, Kind.item)
     + List.filled(6, Kind.subitem)

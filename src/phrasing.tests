@@ -13,7 +13,7 @@ test "headings show their numbers" {
   expect heading_text([2], english()) == "Appendix 2"
 }
 
-test "one clause, two clauses and a range" {
+test "a reference gives one clause, lists two, and makes a range of three" {
   expect in_swedish([]) == ""
   expect in_swedish([[0, 4, 2]]) == "punkt 4.2"
   expect in_swedish([[0, 4], [0, 4]]) == "punkt 4"
@@ -22,7 +22,7 @@ test "one clause, two clauses and a range" {
   expect in_swedish([[0, 1], [0, 2], [0, 3], [0, 5], [0, 6]]) == "punkterna 1–3, 5 och 6"
 }
 
-test "whole appendices" {
+test "a reference gives whole appendices, alone or as a range" {
   expect in_swedish([[2]]) == "bilaga 2"
   expect in_swedish([[1], [2], [3], [5]]) == "bilagorna 1–3 och 5"
 }
@@ -47,7 +47,7 @@ test "an item that ends a range or follows a sibling shows only its last bracket
   expect items_in_swedish([[2, 1], [2, 2], [2, 3], [2, 5]]) == "punkterna 1 (b)(i)–(iii) och (v)"
 }
 
-test "any other shows its whole address" {
+test "an item that doesn't end a range or follow a sibling shows its whole address" {
   expect items_in_swedish([[2, 2], [3]]) == "punkterna 1 (b)(ii) och 1 (c)"
   expect items_in_swedish([[1, 1], [2, 2]]) == "punkterna 1 (a)(i) och 1 (b)(ii)"
   expect items_in_swedish([[1], [2], [3], [3, 1]]) == "punkterna 1 (a)–(c) och 1 (c)(i)"

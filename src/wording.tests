@@ -15,7 +15,7 @@ test "a table may be saved by a Swedish Excel" {
   expect Wording.parse(table, "en").fill(:clause, ["4"]) == "clause 4"
 }
 
-test "a comma in its words needs no quotes there" {
+test "a comma needs no quotes in a table that has semicolons" {
   table = edited_table(",", ";").replace("\"\{others}; and \{last}\"", "\{others}, and \{last}")
   expect Wording.parse(table, "en").fill(:last_group, ["a", "b"]) == "a, and b"
 }
@@ -56,19 +56,19 @@ test "a table with no row for items puts a space there" {
     == "1 (b)"
 }
 
-test "an item may touch its number, even across a full stop" {
+test "the row for items may let an item touch its number, even across a full stop" {
   between = each("", ".", "\u{200b}", " led ")
   expect Wording.parse(with_item("\{number}{between}\{item}"), "sv").fill(:item, ["1", "(b)"])
     == "1{between}(b)"
 }
 
-test "an item comes after its number" {
+test "the row for items has to put an item after its number" {
   expect refusal(with_item("\{item} i \{number}"))
     == "item in sv must have \{number} before \{item}"
   expect refusal(with_item("\{item} i \{number}"), "en") is none
 }
 
-test "the row for items is otherwise checked like any other" {
+test "the row for items can't lose a placeholder, touch a digit or come twice" {
   for cell in ["", "\{number}", "\{item}", "\{number}\{item}\{item}", "\{number}\{item}\{x}"] {
     expect refusal(with_item(cell))
       == "item in sv must have \{number} once and \{item} once, and no other braces"
@@ -86,4 +86,4 @@ test "the row for items is otherwise checked like any other" {
   expect refusal(table_text() + item_row) == "item has two rows"
 }
 
-test "any text is read or refused" (table: Text) { _ = refusal("phrase,sv\n{table}") }
+test "any text is read as a table or refused" (table: Text) { _ = refusal("phrase,sv\n{table}") }
