@@ -36,6 +36,56 @@ test "a contract comes from a file or standard input, in either language" with s
   })
 }
 
+test "a table saved by Excel may add a language, and leave out the row for items" with scenarios {
+  with_tool(() => {
+    table = """
+      phrase;sv;de
+      clause;punkt \{number};Ziffer \{number}
+      clauses;punkterna \{numbers};Ziffern \{numbers}
+      appendix;bilaga \{number};Anlage \{number}
+      appendices;bilagorna \{numbers};Anlagen \{numbers}
+      appendix_heading;Bilaga \{number};Anlage \{number}
+      in_main;\{clauses} i huvudavtalet;\{clauses} des Hauptvertrags
+      in_appendix;\{clauses} i bilaga \{number};Anlage \{number}, \{clauses}
+      range;\{first}–\{last};\{first} bis \{last}
+      last_number;\{others} och \{last};\{others} und \{last}
+      last_group;\{others} samt \{last};\{others} sowie \{last}
+      ;;
+
+      """
+    input = """
+      # Preis \{#a}
+      #item fest \{#fest}
+      # Frist \{#b}
+      # Haftung \{#c}
+      Siehe [[c, a, b]], [[fest]] und [[std, b]].
+      #appendix Sätze
+      # Stunde \{#std}
+      """
+    stdout = """
+      1 Preis
+      (a) fest
+      2 Frist
+      3 Haftung
+      Siehe Ziffern 1 bis 3, Ziffer 1 (a) und Ziffer 2 des Hauptvertrags sowie Anlage 1, Ziffer 1.
+      Anlage 1 Sätze
+      1 Stunde
+      """
+    write_file("firma.csv", "\u{feff}" + table.replace("\n", "\r\n"))
+    write_file("vertrag.txt", input.replace("\n", "\r\n"))
+    expect run_command("--wording firma.csv --language de vertrag.txt")
+      == CommandResult { stdout: stdout.replace("\n", "\r\n") }
+  })
+}
+
+test "a language that the table lacks is refused" with scenarios {
+  with_tool(() => {
+    stderr = "clauses: w.csv: the header must have one column called \"fi\"\n"
+    expect run_command("-w w.csv -l fi", input: "# Pris\n")
+      == CommandResult { exit_code: 2, stderr }
+  })
+}
+
 test "a run that can't start prints nothing" with scenarios {
   with_tool(() => {
     expect run_command("-w header_only.csv in")

@@ -29,8 +29,14 @@ pub fn misplaced_heading_on(line: Int) -> Text {
   on(line, "a # in the middle of a line: {remedies}")
 }
 
+pub fn bad_label_on(line: Int) -> Text { on(line, "expected a label such as \{#fees}") }
+
 pub fn misplaced_label_on(line: Int) -> Text {
   on(line, "a heading has only one label, on its line and before any other #")
+}
+
+pub fn bad_reference_on(line: Int) -> Text {
+  on(line, "expected a reference such as [[fees]] or [[fees, term]], on one line")
 }
 
 pub fn split_on(line: Int, opening: Str) -> Text {

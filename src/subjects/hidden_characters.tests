@@ -4,7 +4,7 @@
 import unicode
 import server/scenarios { CommandResult, run_command }
 import ../helpers/driver { Printed, printed }
-import ../helpers/messages { joined_numbers_on, misplaced_label_on, split_on }
+import ../helpers/messages { joined_numbers_on, misplaced_label_on, missing_clause_on, split_on }
 import ../helpers/reader { headings }
 import ../helpers/samples { edited_table, refusal, swedish }
 import ../main { with_tool }
@@ -108,6 +108,28 @@ test "a split [[ inside escaped brackets doesn't pass for an escape" with scenar
       stdout: "Se \\[[!!! BAD REFERENCE !!!][\u{200b}[vite]]\\].\n",
       stderr: split_on(1, "[["),
     }
+  })
+}
+
+test "hidden characters fail the run where they change the markup, and not before a whole reference"
+    with scenarios {
+  with_tool(() => {
+    input = """
+      # Pris \{#pris}
+      \\[[\u{200b}[pris]]\\] och [[\u{200b}[[pris]]
+      # Tid#\u{200b} Vite \{#vite}
+      Se [[vite]].
+
+      """
+    stdout = """
+      1 Pris
+      \\[[!!! BAD REFERENCE !!!][\u{200b}[pris]]\\] och [[\u{200b}punkt 1
+      2 Tid#\u{200b} Vite [!!! MISPLACED LABEL !!!]\{#vite}
+      Se [!!! MISSING CLAUSE: vite !!!].
+
+      """
+    stderr = split_on(2, "[[") + misplaced_label_on(3) + missing_clause_on(4, "vite")
+    expect run_command("-w w.csv", input: input) == CommandResult { exit_code: 1, stdout, stderr }
   })
 }
 

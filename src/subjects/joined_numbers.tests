@@ -1,7 +1,7 @@
 // A number never runs into the one beside it, in a contract or in a table. For the characters that
 // can't be seen between them, see hidden_characters.tests.
 
-import server/scenarios { run_command }
+import server/scenarios { CommandResult, run_command, write_file }
 import ../helpers/driver { printed }
 import ../helpers/reader { headings, numbers_in }
 import ../helpers/samples { edited_table, english, refusal, swedish, table_text }
@@ -15,6 +15,14 @@ test "a reference that touches a digit leaves a marker, and the run fails" with 
       expect result.stdout == "1 Pris\nSe punkt 1[!!! JOINED NUMBERS !!!]{after}\n"
       expect result.exit_code == 1
     }
+  })
+}
+
+test "a table with only a full stop between a range's ends is refused" with scenarios {
+  with_tool(() => {
+    write_file("dot.csv", edited_table("range,\{first}–\{last}", "range,\{first}.\{last}"))
+    stderr = "clauses: dot.csv: range in sv would join two numbers into one\n"
+    expect run_command("-w dot.csv", input: "# Pris\n") == CommandResult { exit_code: 2, stderr }
   })
 }
 

@@ -17,6 +17,44 @@ test "citing labels again in a list changes nothing" (names: Names, picks: List<
     == printed(["[[{once}]]\n"] + headings, swedish())
 }
 
+test "three neighbors make a range, unless a subclause is cited between them" with scenarios {
+  with_tool(() => {
+    input = """
+      [[^d, b, c]]
+      [[a, b, b1, c]]
+      [[a, b1, c]]
+      [[z, x, y]] och [[x, z]]
+      # A \{#a}
+      # B \{#b}
+      ## B1 \{#b1}
+      # C \{#c}
+      # D \{#d}
+      #appendix X \{#x}
+      #appendix Y \{#y}
+      #appendix Z \{#z}
+      [[^a, b, c]]
+
+      """
+    stdout = """
+      Punkterna 2–4
+      punkterna 1, 2, 2.1 och 3
+      punkterna 1, 2.1 och 3
+      bilagorna 1–3 och bilagorna 1 och 3
+      1 A
+      2 B
+      2.1 B1
+      3 C
+      4 D
+      Bilaga 1 X
+      Bilaga 2 Y
+      Bilaga 3 Z
+      Punkterna 1–3 i huvudavtalet
+
+      """
+    expect run_command("-w w.csv", input: input) == CommandResult { stdout }
+  })
+}
+
 test "a comma sets a whole appendix apart from another one's clause" with scenarios {
   with_tool(() => {
     input = """

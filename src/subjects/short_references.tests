@@ -102,6 +102,53 @@ test "with --short, a reference that cites anything outside the clause is given 
   })
 }
 
+test "with --short, a reference keeps more where a bracket could be an item or a subitem"
+    with scenarios {
+  with_tool(() => {
+    input = """
+      # Def
+      #item [[i]]
+      #item
+      #item
+      #item
+      #item
+      #item
+      #item
+      #item \{#h}
+      #subitem \{#h1}
+      #subitem \{#h2}
+      #subitem \{#h3}
+      #subitem \{#h4}
+      #subitem \{#h5}
+      [[h1]]; [[i]]; [[h1, h2, h3]]; [[h, i]]
+      #item \{#i}
+      [[h4, h5]]; [[h2, h3]]
+
+      """
+    stdout = """
+      1 Def
+      (a) punkt (i)
+      (b)
+      (c)
+      (d)
+      (e)
+      (f)
+      (g)
+      (h)
+      (i)
+      (ii)
+      (iii)
+      (iv)
+      (v)
+      punkt (h)(i); punkt 1 (i); punkterna (i)–(iii); punkterna (h) och (i)
+      (i)
+      punkterna 1 (h)(iv) och (v); punkterna (h)(ii) och (iii)
+
+      """
+    expect run_command("-w w.csv -s", input: input) == CommandResult { stdout }
+  })
+}
+
 test "a short reference doesn't name its own appendix" with scenarios {
   with_tool(() => {
     input = """
