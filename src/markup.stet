@@ -19,6 +19,10 @@ table Keyword | level: Level {
   subitem     | :subitem
 }
 
+// What comes straight after a run of #, up to whitespace or the end of the input. A heading has
+// nothing or a keyword there, since a title that starts with a digit would run into the number.
+type Word = nothing | keyword(Keyword) | other
+
 const markup_starts = ascii_set("\\[\{#")
 const brackets = ascii_set("[]")
 const braces = ascii_set("\{}")
@@ -105,20 +109,17 @@ fn Parser.read_start(edit self) {
   @keep(indent.size)
   hashes = @rest.skip(0, "#")
   if hashes == 0 { return }
-  (level, size) = if hashes == 1 and keyword_at(@rest[1..]) is some(keyword) {
-    (keyword.level, 1 + keyword.name.size)
-  } else {
-    (Level.depth(hashes), hashes)
+  match word_at(@rest[hashes..]) {
+    // "# appendix" may be meant as an appendix, or as a clause with that title.
+    :nothing if word_after_spaces(@rest[hashes..]) is :keyword(_) =>
+      @reject(:spaced_keyword, hashes)
+    :nothing => @read_heading(:depth(hashes), hashes)
+    :keyword(keyword) if hashes == 1 => @read_heading(keyword.level, hashes + keyword.name.size)
+    :keyword(_) | :other => @reject(:bad_heading, hashes)
   }
+}
 
-  // Without a space, a title that starts with a digit would run into the number.
-  if not is_at_word_end(@rest[size..]) { return @reject(:bad_heading, size) }
-
-  // "# appendix" may be meant as an appendix, or as a clause with that title.
-  if size == hashes and is_first_word_keyword(@rest[size..]) {
-    return @reject(:spaced_keyword, size)
-  }
-
+fn Parser.read_heading(edit self, level: Level, size: Int) {
   @add(:heading(Heading { level }))
   @heading_at = @pieces.size - 1
   @skip(size)
@@ -151,14 +152,16 @@ fn Parser.read_markup(edit self) {
 // can't be told from "C# och", so both are mistakes.
 fn Parser.read_inner_hashes(edit self) {
   hashes = @rest.skip(0, "#")
-  keyword = keyword_at(@rest[hashes..])?.name else ""
-  is_like_heading = is_at_word_end(@rest[hashes + keyword.size..])
+
+  // Any number of # will do before a keyword, since the first may be the end of the earlier file.
+  is_like_heading = word_at(@rest[hashes..]) is not :other
   (_, gap) = unicode.split_suffix_where(@text, is_unseen)
   if is_like_heading or gap.chars.any(is_shown_as_line_break) { @add(:mistake(:misplaced_heading)) }
   @keep(hashes)
 
-  // A later label may be meant for that heading, so the line's own mustn't take it.
-  if @heading_at is not none and is_seen_as_heading(@rest) { @heading_at = none }
+  // A later label may be meant for that heading, so the line's own mustn't take it. Only this
+  // looks past hidden characters, since a reference to that label would show the wrong number.
+  if @heading_at is not none and word_as_seen(@rest) is not :other { @heading_at = none }
 }
 
 fn Parser.read_reference(edit self) {
@@ -203,20 +206,23 @@ fn reference_opening(text: Str) -> Int? {
   if hidden.trim_start(text[size..]).starts_with("[") { none } else { size }
 }
 
-fn keyword_at(text: Str) -> Keyword? {
-  Keyword.all.first_where(keyword => text.starts_with(keyword.name))
+fn word_at(text: Str) -> Word {
+  if is_at_word_end(text) { return :nothing }
+  keyword = Keyword.all.first_where(keyword => text.starts_with(keyword.name)) else return :other
+  if is_at_word_end(text[keyword.name.size..]) { :keyword(keyword) } else { :other }
 }
 
-// Whether a run of # with this after it would be like a heading's, but for any hidden characters.
-fn is_seen_as_heading(text: Str) -> Bool {
+fn word_after_spaces(text: Str) -> Word {
+  (_, rest) = unicode.split_prefix_where(text, c => c.is_space())
+  word_at(rest)
+}
+
+// The word that a reader sees, without its hidden characters. Giving up at a character that no
+// keyword has keeps a line that's full of # from being searched again for each one.
+fn word_as_seen(text: Str) -> Word {
   (word, rest) = unicode.split_prefix_where(text, c => c is 'a'..='z' or hidden.is_hidden(c))
-  seen = unicode.split_where(word, hidden.is_hidden).list().join("")
-  is_at_word_end(rest) and (seen.is_empty() or Keyword.from_name(seen) is not none)
-}
-
-fn is_first_word_keyword(title: Str) -> Bool {
-  (_, words) = unicode.split_prefix_where(title, c => c.is_space())
-  keyword_at(words) is some(keyword) and is_at_word_end(words[keyword.name.size..])
+  if not is_at_word_end(rest) { return :other }
+  word_at(unicode.split_where(word, hidden.is_hidden).join(""))
 }
 
 // Returns the text before `close`. Giving up at the first delimiter keeps a line that's full of
