@@ -23,6 +23,9 @@ table Keyword | level: Level {
 // nothing or a keyword there, since a title that starts with a digit would run into the number.
 type Word = nothing | keyword(Keyword) | other
 
+// A [[ or a {#. One that hidden characters split has its size in bytes, with those included.
+type Opening = whole | split(Int)
+
 const markup_starts = ascii_set("\\[\{#")
 const brackets = ascii_set("[]")
 const braces = ascii_set("\{}")
@@ -130,17 +133,23 @@ fn Parser.read_markup(edit self) {
     @pieces == old @pieces and @text + @rest == old @text + old @rest
   }
 
-  if (@rest.starts_with("\\[[") and reference_opening(@rest[1..]) == 2)
+  if (@rest.starts_with("\\[[") and reference_opening(@rest[1..]) is some(:whole))
       or @rest.starts_with("\\\{#") {
     @skip(1)
     @keep(2)
   } else if @rest.starts_with("\\#") {
     @skip(1)
     @keep(@rest.skip(0, "#"))
-  } else if reference_opening(@rest) is some(size) {
-    if size == 2 { @read_reference() } else { @reject(:split_reference, size) }
-  } else if opening(@rest, "\{", "#") is some(size) {
-    if size == 2 { @read_label() } else { @reject(:split_label, size) }
+  } else if reference_opening(@rest) is some(opening) {
+    match opening {
+      :whole => @read_reference()
+      :split(size) => @reject(:split_reference, size)
+    }
+  } else if label_opening(@rest) is some(opening) {
+    match opening {
+      :whole => @read_label()
+      :split(size) => @reject(:split_label, size)
+    }
   } else if @rest.starts_with("#") {
     @read_inner_hashes()
   } else {
@@ -189,21 +198,26 @@ fn Parser.read_label(edit self) {
   if is_at_word_end(@rest) { @text.truncate(@text.trim_end_chars(blanks).size) }
 }
 
-// If the text starts with the two characters, returns their size, which is more than 2 if there are
-// hidden ones in between.
-fn opening(text: Str, first: Str, second: Str) -> Int? {
-  rest = try hidden.trim_start(try text.strip_prefix(first)).strip_prefix(second)
-  text.size - rest.size
+// If a reader sees the two characters at the start of the text, returns them and what follows.
+fn cut_opening(text: Str, first: Str, second: Str) -> (Opening, Str)? {
+  after_first = try text.strip_prefix(first)
+  rest = try hidden.trim_start(after_first).strip_prefix(second)
+  (if after_first.starts_with(second) { :whole } else { :split(text.size - rest.size) }, rest)
 }
 
 // Only the last two brackets of a run open a reference, and hidden characters don't end the run.
-fn reference_opening(text: Str) -> Int? {
+fn reference_opening(text: Str) -> Opening? {
   claim if result is not none {
     text.starts_with("[") and hidden.from_first_seen(text[1..]).starts_with("[")
   }
 
-  size = try opening(text, "[", "[")
-  if hidden.trim_start(text[size..]).starts_with("[") { none } else { size }
+  (opening, rest) = try cut_opening(text, "[", "[")
+  if hidden.trim_start(rest).starts_with("[") { none } else { opening }
+}
+
+fn label_opening(text: Str) -> Opening? {
+  (opening, _) = try cut_opening(text, "\{", "#")
+  opening
 }
 
 fn word_at(text: Str) -> Word {
