@@ -11,6 +11,8 @@ pub fn is_hidden(c: Char) -> Bool {
 
 pub fn trim(text: Str) -> Str { unicode.trim_where(text, is_hidden) }
 
+// Unlike `trim`, this is written out, since `markup.parse_line`'s proof rests on its claim. That
+// takes an invariant, which the loop in `unicode.split_prefix_where` can't be given.
 pub fn trim_start(text: Str) -> Str {
   claim result == from_first_seen(text)
 

@@ -106,9 +106,10 @@ fn Parser.reject(edit self, mistake: Mistake, size: Int) {
   @keep(size)
 }
 
-// Reads the indentation, and a heading's hashes if there are any.
+// Reads the indentation, and a heading's hashes if there are any. Hidden characters may indent it
+// too, since each joined file may bring a byte order mark.
 fn Parser.read_start(edit self) {
-  (indent, _) = unicode.split_prefix_where(@rest, is_unseen)
+  (indent, _) = unicode.split_prefix_where(@rest, is_space_or_hidden)
   @keep(indent.size)
   hashes = @rest.skip(0, "#")
   if hashes == 0 { return }
@@ -164,7 +165,7 @@ fn Parser.read_inner_hashes(edit self) {
 
   // Any number of # will do before a keyword, since the first may be the end of the earlier file.
   is_like_heading = word_at(@rest[hashes..]) is not :other
-  (_, gap) = unicode.split_suffix_where(@text, is_unseen)
+  (_, gap) = unicode.split_suffix_where(@text, is_space_or_hidden)
   if is_like_heading or gap.chars.any(is_shown_as_line_break) { @add(:mistake(:misplaced_heading)) }
   @keep(hashes)
 
@@ -246,9 +247,7 @@ fn enclosed(text: Str, delimiters: AsciiSet, close: Str) -> Str? {
   if text[end..].starts_with(close) { text[..end] } else { none }
 }
 
-// Besides spaces, that's a byte order mark, which each joined file may bring, or a zero-width space
-// or the like in pasted text.
-fn is_unseen(c: Char) -> Bool { c.is_space() or hidden.is_hidden(c) }
+fn is_space_or_hidden(c: Char) -> Bool { c.is_space() or hidden.is_hidden(c) }
 
 fn is_shown_as_line_break(c: Char) -> Bool {
   c is '\r' | '\u{b}' | '\u{c}' | '\u{85}' | '\u{2028}' | '\u{2029}'

@@ -42,7 +42,7 @@ type Fragment = Int where 0 <= it < 30
 // These know only the characters that the fragments have.
 fn is_space(c: Char) -> Bool { c is ' ' | '\t' | '\r' | '\n' | '\u{c}' | '\u{a0}' }
 fn is_hidden(c: Char) -> Bool { c is '\u{feff}' | '\u{200b}' | '\u{1f}' }
-fn is_unseen(c: Char) -> Bool { is_space(c) or is_hidden(c) }
+fn is_space_or_hidden(c: Char) -> Bool { is_space(c) or is_hidden(c) }
 fn is_in_label(c: Char) -> Bool { c is 'a'..='z' | 'å' | '5' | '.' }
 
 fn text_of(chars: [Char]) -> Text { chars.map(c => "{c}").join("") }
@@ -101,7 +101,9 @@ fn copy_char(edit pieces: List<Piece>, rest: Str) -> Str {
 
 fn model_pieces(line: Str) -> List<Piece> {
   var pieces = List<Piece>(), rest = line
-  while rest.char_list().first() is some(c) and is_unseen(c) { rest = copy_char(edit pieces, rest) }
+  while rest.char_list().first() is some(c) and is_space_or_hidden(c) {
+    rest = copy_char(edit pieces, rest)
+  }
 
   if rest.starts_with("#") {
     (heading, title) = heading_at(rest)
@@ -166,7 +168,7 @@ fn ends_with_break(pieces: [Piece]) -> Bool {
   for piece in reverse pieces {
     :text(text) = piece else return false
     if text == "\r" or text == "\u{c}" { return true }
-    if not text.char_list().all(is_unseen) { return false }
+    if not text.char_list().all(is_space_or_hidden) { return false }
   }
 
   false
