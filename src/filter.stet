@@ -3,7 +3,7 @@
 part filter_spec, proofs/filter
 
 import ./brackets { are_counts, bracket_words, brackets_differ }
-import ./lookalikes { SubitemCounts }
+import ./lookalikes { SubitemTotals }
 import ./markup { Piece, Reference }
 import ./mistakes { Mistake }
 import ./nearby
@@ -29,7 +29,7 @@ type Held = ready(Output) | pending(Pending)
 pub type Filter {
   pub readonly is_short: Bool,
   outline: Outline = Outline.new(),
-  subitem_counts: SubitemCounts = Map(),  // only kept for short references
+  subitem_totals: SubitemTotals = Map(),  // only kept for short references
   held: Deque<Held> = Deque(),
   line: Size = 0,
   has_ended: Bool = false,
@@ -110,8 +110,8 @@ fn Filter.add_piece(edit self, take piece: Piece) {
     })
   }
 
-  if @is_short and @outline.brackets is [item, subitem] {
-    @subitem_counts[@outline.heading + [items_mark, item]] = subitem
+  if @is_short and @outline.counts is [item, subitem] {
+    @subitem_totals[@outline.heading + [items_mark, item]] = subitem
   }
 
   prove is_outline_of(@outline, @pieces)
@@ -190,7 +190,7 @@ pub fn Filter.release(edit self) -> Output? {
   @found = 0
   output = match try @held.pop_front() {
     :ready(output) => output
-    :pending(pending) => resolve(pending, @outline.places, @subitem_counts)
+    :pending(pending) => resolve(pending, @outline.places, @subitem_totals)
   }
 
   prove is_part_for(output, @pieces, @parts.size)
@@ -210,7 +210,7 @@ spec fn resolves(output: Output, labels: [Text], places: Map<Text, Place>) -> Bo
     }
 }
 
-fn resolve(pending: Pending, places: Map<Text, Place>, counts: SubitemCounts) -> Output {
+fn resolve(pending: Pending, places: Map<Text, Place>, totals: SubitemTotals) -> Output {
   claim resolves(result, pending.reference.labels, places)
   claim every mistake in result.mistakes {
     mistake is :missing_clause(label) and pending.reference.labels.has(label)
@@ -239,7 +239,7 @@ fn resolve(pending: Pending, places: Map<Text, Place>, counts: SubitemCounts) ->
   runs = ranges.shorten(cited)
   citation = Citation {
     left_out: if pending.here is some(here) {
-      nearby.left_out(runs, here, counts)
+      nearby.left_out(runs, here, totals)
     } else {
       :nothing
     },

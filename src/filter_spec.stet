@@ -5,7 +5,7 @@ part of filter
 
 // The place of the last heading or item among the pieces.
 spec fn latest_place(pieces: [Piece]) -> [Int] {
-  place_of(latest_heading(pieces), latest_brackets(pieces))
+  place_of(latest_heading(pieces), latest_counts(pieces))
 }
 
 // Items make no difference to a heading's number.
@@ -23,11 +23,11 @@ spec fn latest_heading(pieces: [Piece]) -> [Int] {
 }
 
 // The counts of the last item or subitem, unless a heading has come since.
-spec fn latest_brackets(pieces: [Piece]) -> [Int] {
+spec fn latest_counts(pieces: [Piece]) -> [Int] {
   claim are_counts(result)
 
   last = pieces.last() else return []
-  before = latest_brackets(pieces[..pieces.size - 1])
+  before = latest_counts(pieces[..pieces.size - 1])
   :heading(heading) = last else return before
   match heading.level {
     :depth(_) => []
@@ -115,7 +115,7 @@ spec fn lacks_parent(level: Level, earlier: [Piece]) -> Bool {
   match level {
     :depth(depth) => depth > latest_heading(earlier).size
     :item => latest_heading(earlier).size < 2
-    :subitem => (latest_brackets(earlier).first() else 0) == 0
+    :subitem => (latest_counts(earlier).first() else 0) == 0
   }
 }
 
@@ -141,7 +141,7 @@ spec fn is_held_for(held: Held, pieces: [Piece]) -> Bool {
 
 spec fn is_outline_of(outline: Outline, pieces: [Piece]) -> Bool {
   outline.heading == latest_heading(pieces)
-    and outline.brackets == latest_brackets(pieces)
+    and outline.counts == latest_counts(pieces)
     and every label: Text { outline.places.get(label) == target(pieces, label) }
 }
 
@@ -190,7 +190,7 @@ pub proof fn unmarked_is_sound(parts: [Output], pieces: [Piece]) {
 // An item is cited under the heading that it follows, and with its own counts.
 pub proof fn address_is_latest(pieces: [Piece]) {
   claim heading_of(latest_place(pieces)) == latest_heading(pieces)
-  claim counts_of(latest_place(pieces)) == latest_brackets(pieces)
+  claim counts_of(latest_place(pieces)) == latest_counts(pieces)
 }
 
 // Two appendices never print the same digits. Nor do two clauses, items or subitems in the same

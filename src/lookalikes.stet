@@ -10,14 +10,14 @@ import ./ranges { Run }
 const open_list_size = 26
 
 // How many subitems have come so far, by the place of their item.
-pub type SubitemCounts = Map<List<Int>, Int>
+pub type SubitemTotals = Map<List<Int>, Int>
 
 // One bracket or range in a list. `under` is a subitem's item, and is none for an item.
 data Entry { under: Int?, first: Int, last: Int }
 
 // The clause as far as the reference or its last target. What has come since mustn't count, or the
 // wording would depend on how long other references had held this one.
-type Clause { prefix: List<Int>, latest_item: Int, open_subitems: Int, counts: read SubitemCounts }
+type Clause { prefix: List<Int>, latest_item: Int, open_subitems: Int, totals: read SubitemTotals }
 
 fn Clause.fits_items(self, subitems: Entry) -> Bool {
   size = max(@latest_item, open_list_size)
@@ -26,7 +26,7 @@ fn Clause.fits_items(self, subitems: Entry) -> Bool {
 
 fn Clause.fits_subitems_of(self, item: Int, items: Entry) -> Bool {
   size = if item < @latest_item {
-    @counts.get(@prefix + [item]) else 0
+    @totals.get(@prefix + [item]) else 0
   } else {
     max(@open_subitems, open_list_size)
   }
@@ -35,16 +35,16 @@ fn Clause.fits_subitems_of(self, item: Int, items: Entry) -> Bool {
 }
 
 // Whether subitems of the item at `here` could be taken for items, if their letter was left out.
-pub fn need_letter(runs: [Run], here: Place, counts: SubitemCounts) -> Bool {
+pub fn need_letter(runs: [Run], here: Place, totals: SubitemTotals) -> Bool {
   entries = entries_of(runs)
-  clause = known_clause(entries, here, counts)
+  clause = known_clause(entries, here, totals)
   entries.all(entry => clause.fits_items(entry))
 }
 
 // Whether the runs, which are in the clause at `here`, could be misread without its number.
-pub fn need_number(runs: [Run], here: Place, counts: SubitemCounts) -> Bool {
+pub fn need_number(runs: [Run], here: Place, totals: SubitemTotals) -> Bool {
   entries = entries_of(runs)
-  clause = known_clause(entries, here, counts)
+  clause = known_clause(entries, here, totals)
   for at in 1..entries.size {
     // After a subitem, a lone bracket may be its sibling or an item. A later sibling settles it.
     item = entries[at - 1].under else continue
@@ -76,13 +76,13 @@ fn entries_of(runs: [Run]) -> List<Entry> {
   entries
 }
 
-fn known_clause(entries: [Entry], here: Place, counts: SubitemCounts) -> Clause {
-  (heading, brackets) = split_place(here)
+fn known_clause(entries: [Entry], here: Place, totals: SubitemTotals) -> Clause {
+  (heading, counts) = split_place(here)
   last_cited = entries.last().map(entry => entry.under else entry.last) else 0
   Clause {
     prefix: heading + [items_mark],
-    latest_item: max(brackets.get(0) else 0, last_cited),
-    open_subitems: brackets.get(1) else 0,
-    counts,
+    latest_item: max(counts.get(0) else 0, last_cited),
+    open_subitems: counts.get(1) else 0,
+    totals,
   }
 }

@@ -5,12 +5,12 @@ import ./helpers/samples { swedish }
 // Words a short reference in a clause whose items have these numbers of subitems. Labels are like h
 // and h.iv, and the reference stands straight after the one called `here`, which is 1 for the
 // clause.
-fn worded(labels: Str, here: Str, subitem_counts: [Int]) -> Text {
+fn worded(labels: Str, here: Str, subitem_totals: [Int]) -> Text {
   var headings: List<(Text, Text)> = [("#", "1")]
-  for at, count in subitem_counts {
+  for at, total in subitem_totals {
     item = item_text(at + 1).trim_chars(parentheses)
     headings.push(("#item", item))
-    for subitem in 1..=count {
+    for subitem in 1..=total {
       headings.push(("#subitem", "{item}.{subitem_text(subitem).trim_chars(parentheses)}"))
     }
   }

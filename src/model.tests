@@ -201,14 +201,14 @@ fn entries_of(lines: [Line], language: Language) -> List<Entry> {
   entries
 }
 
-fn joined(items: [Text], before_last: Str) -> Text {
+fn joined(phrases: [Text], before_last: Str) -> Text {
   var text = ""
-  for at, item in items {
+  for at, phrase in phrases {
     if at > 0 {
-      text.add(if at == items.size - 1 { before_last } else { ", " })
+      text.add(if at == phrases.size - 1 { before_last } else { ", " })
     }
 
-    text.add(item)
+    text.add(phrase)
   }
 
   text
@@ -218,7 +218,7 @@ fn joined(items: [Text], before_last: Str) -> Text {
 fn are_siblings(a: Entry, b: Entry) -> Bool { a.prefix == b.prefix }
 
 fn numbers_of(group: [Entry], language: Language) -> Text {
-  var items = List<Text>(), at = 0
+  var phrases = List<Text>(), at = 0
   while at < group.size {
     var size = 1
     while group.get(at + size) is some(next)
@@ -232,11 +232,11 @@ fn numbers_of(group: [Entry], language: Language) -> Text {
     is_short = start.is_item and at > 0 and are_siblings(group[at - 1], start)
     first = if is_short { start.last } else { start.number() }
     last = if end.is_item { end.last } else { end.number() }
-    items.push(if size == 1 { first } else { "{first}–{last}" })
+    phrases.push(if size == 1 { first } else { "{first}–{last}" })
     at += size
   }
 
-  joined(items, if language is :sv { " och " } else { " and " })
+  joined(phrases, if language is :sv { " och " } else { " and " })
 }
 
 fn group_text(group: [Entry], is_bare: Bool, language: Language) -> Text {

@@ -2,7 +2,7 @@
 
 part nearby_spec
 
-import ./lookalikes { SubitemCounts }
+import ./lookalikes { SubitemTotals }
 import ./outline { Place, counts_of, heading_of, items_mark, split_place }
 import ./ranges { Run }
 
@@ -11,13 +11,13 @@ pub type LeftOut = nothing | clause | clause_and_item
 
 // As much as the runs share with `here`, the latest heading or item before the reference, so long
 // as a reader can still tell what they name.
-pub fn left_out(runs: [Run], here: Place, counts: SubitemCounts) -> LeftOut {
+pub fn left_out(runs: [Run], here: Place, totals: SubitemTotals) -> LeftOut {
   claim may_leave_out(result, runs, here)
 
   most = shared(runs, here)
   if most is :nothing { return most }
-  if most is :clause_and_item and not lookalikes.need_letter(runs, here, counts) { return most }
-  if lookalikes.need_number(runs, here, counts) { :nothing } else { :clause }
+  if most is :clause_and_item and not lookalikes.need_letter(runs, here, totals) { return most }
+  if lookalikes.need_number(runs, here, totals) { :nothing } else { :clause }
 }
 
 fn shared(runs: [Run], here: Place) -> LeftOut {

@@ -14,8 +14,8 @@ pub const items_mark = -1
 pub type Level = depth(Size) | item | subitem
 
 pub type Outline {
-  pub readonly heading: Place = [0],      // the latest one
-  pub readonly brackets: List<Int> = [],  // the counts of the latest item or subitem under it
+  pub readonly heading: Place = [0],    // the latest one
+  pub readonly counts: List<Int> = [],  // those of the latest item or subitem under it
   pub readonly places: Map<Text, Place> = Map(),
 }
   claim every number in @heading { number > items_mark }
@@ -27,8 +27,8 @@ pub type Outline {
 
 pub fn Outline.new() -> Outline { Outline {} }
 
-pub spec fn place_of(heading: [Int], brackets: [Int]) -> [Int] {
-  if brackets.size == 0 { heading } else { heading + [items_mark] + brackets }
+pub spec fn place_of(heading: [Int], counts: [Int]) -> [Int] {
+  if counts.size == 0 { heading } else { heading + [items_mark] + counts }
 }
 
 pub spec fn heading_of(place: [Int]) -> [Int] { place[..place.find(items_mark) else place.size] }
@@ -37,13 +37,13 @@ pub spec fn counts_of(place: [Int]) -> [Int] {
   if place.find(items_mark) is some(at) { place[at + 1..] } else { [] }
 }
 
-pub spec fn Outline.latest(self) -> [Int] { place_of(@heading, @brackets) }
+pub spec fn Outline.latest(self) -> [Int] { place_of(@heading, @counts) }
 
 // The place of the latest heading or item.
 pub fn Outline.place(self) -> Place {
   claim result == @latest()
 
-  if @brackets.is_empty() { @heading } else { @heading + [items_mark] + @brackets }
+  if @counts.is_empty() { @heading } else { @heading + [items_mark] + @counts }
 }
 
 // Returns the place of the heading, and the counts of any brackets that follow it.
@@ -59,7 +59,7 @@ pub fn Outline.would_skip(self, level: Level) -> Bool {
   match level {
     :depth(depth) => depth > @heading.size
     :item => @heading.size == 1
-    :subitem => @brackets.is_empty() or @brackets[0] == 0
+    :subitem => @counts.is_empty() or @counts[0] == 0
   }
 }
 
@@ -67,9 +67,9 @@ pub fn Outline.would_skip(self, level: Level) -> Bool {
 pub fn Outline.add_heading(edit self, level: Level, label: Text?) -> Place {
   claim result == @latest()
   claim match level {
-    :depth(depth) => counts_on(old @heading, @heading, depth) and @brackets.is_empty()
-    :item => @heading == old @heading and counts_on(old @brackets, @brackets, 0)
-    :subitem => @heading == old @heading and counts_on(old @brackets, @brackets, 1)
+    :depth(depth) => counts_on(old @heading, @heading, depth) and @counts.is_empty()
+    :item => @heading == old @heading and counts_on(old @counts, @counts, 0)
+    :subitem => @heading == old @heading and counts_on(old @counts, @counts, 1)
   }
 
   // Numbers only go up, so none is given twice.
@@ -86,10 +86,10 @@ pub fn Outline.add_heading(edit self, level: Level, label: Text?) -> Place {
   match level {
     :depth(depth) => {
       @heading = counted_on(@heading, depth)
-      @brackets.clear()
+      @counts.clear()
     }
-    :item => @brackets = counted_on(@brackets, 0)
-    :subitem => @brackets = counted_on(@brackets, 1)
+    :item => @counts = counted_on(@counts, 0)
+    :subitem => @counts = counted_on(@counts, 1)
   }
 
   place = @place()

@@ -89,15 +89,15 @@ fn group_text(runs: [Run], names_main: Bool, left_out: LeftOut, wording: Wording
 
   claim result == group_words(runs, names_main, left_out, wording)
 
-  var items = List<Text>()
+  var entries = List<Text>()
   for at, run in runs {
-    invariant items == group_entries(runs[..at], left_out, wording)
+    invariant entries == group_entries(runs[..at], left_out, wording)
 
     follows_sibling = at > 0 and runs[at - 1].parent == run.parent
-    items.append(run_items(run, follows_sibling, left_out, wording))
+    entries.append(run_entries(run, follows_sibling, left_out, wording))
   }
 
-  numbers = list_text(items, :last_number, wording)
+  numbers = list_text(entries, :last_number, wording)
   is_single = runs.size == 1 and runs[0].first == runs[0].last
   clauses = wording.fill(if is_single { :clause } else { :clauses }, [numbers])
   if left_out is not :nothing { return clauses }
@@ -109,7 +109,7 @@ fn group_text(runs: [Run], names_main: Bool, left_out: LeftOut, wording: Wording
 }
 
 // It takes three neighbors to make a range. After a sibling, an item's last bracket is enough.
-fn run_items(run: Run, follows_sibling: Bool, left_out: LeftOut, wording: Wording) -> List<Text> {
+fn run_entries(run: Run, follows_sibling: Bool, left_out: LeftOut, wording: Wording) -> List<Text> {
   claim result == run_words(run, follows_sibling, left_out, wording)
 
   start = run.parent + [run.first]
@@ -122,11 +122,11 @@ fn run_items(run: Run, follows_sibling: Bool, left_out: LeftOut, wording: Wordin
   }
 }
 
-fn list_text(items: [Text], ending: Phrase, wording: Wording) -> Text {
-  claim result == listed(items, ending, wording)
+fn list_text(entries: [Text], ending: Phrase, wording: Wording) -> Text {
+  claim result == listed(entries, ending, wording)
 
-  if items.size < 2 { return items.join("") }
-  wording.fill(ending, [items[..items.size - 1].join(", "), items[items.size - 1]])
+  if entries.size < 2 { return entries.join("") }
+  wording.fill(ending, [entries[..entries.size - 1].join(", "), entries[entries.size - 1]])
 }
 
 fn capitalized(text: Str) -> Text {

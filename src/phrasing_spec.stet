@@ -65,8 +65,8 @@ pub proof fn capital_keeps_digits(words: [u8]) {
 spec fn citation_words(citation: Citation, wording: Wording) -> [u8] {
   groups = citation.runs.chunks_by(scope_of)
   names_main = could_be_mistaken(citation)
-  items = groups.map(group => group_words(group, names_main, citation.left_out, wording))
-  listed(items, :last_group, wording)
+  entries = groups.map(group => group_words(group, names_main, citation.left_out, wording))
+  listed(entries, :last_group, wording)
 }
 
 // Whether a bare number could be taken for an appendix's clause.
@@ -127,10 +127,10 @@ spec fn run_words(
   if count >= 3 { [wording.filled(:range, ends)] } else { ends[..count] }
 }
 
-spec fn listed(items: [[u8]], ending: Phrase, wording: Wording) -> List<u8> {
-  last = items.last() else return []
-  if items.size == 1 { return last }
-  wording.filled(ending, [items[..items.size - 1].join(", "), last])
+spec fn listed(entries: [[u8]], ending: Phrase, wording: Wording) -> List<u8> {
+  last = entries.last() else return []
+  if entries.size == 1 { return last }
+  wording.filled(ending, [entries[..entries.size - 1].join(", "), last])
 }
 
 // What a reader has to find in a reference, whatever the table's words are.
@@ -181,8 +181,8 @@ pub proof fn reference_shows_run(citation: Citation, wording: Wording, run: Run)
   groups = citation.runs.chunks_by(scope_of)
   run_is_in_group(citation.runs, run)
   if groups.find_where(group => is_in_group(run, group)) is some(at) {
-    items = groups.map(group => group_words(group, names_main, left_out, wording))
-    list_contains(items, :last_group, wording, at)
+    entries = groups.map(group => group_words(group, names_main, left_out, wording))
+    list_contains(entries, :last_group, wording, at)
     group_shows_run(words, groups[at], names_main, left_out, wording, run)
   }
 }

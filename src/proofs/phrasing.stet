@@ -17,17 +17,17 @@ proof fn run_is_in_group(runs: [Run], run: Run) {
   if rest.has(run) { run_is_in_group(rest, run) }
 }
 
-proof fn list_contains(items: [[u8]], ending: Phrase, wording: Wording, at: Int) {
-  require 0 <= at < items.size, ending is :last_number | :last_group
+proof fn list_contains(entries: [[u8]], ending: Phrase, wording: Wording, at: Int) {
+  require 0 <= at < entries.size, ending is :last_number | :last_group
 
-  claim listed(items, ending, wording).contains(items[at])
+  claim listed(entries, ending, wording).contains(entries[at])
 
-  contains_sides(items[0], [])
-  others = items[..items.size - 1].join(", ")
-  values: List<List<u8>> = [others, items[items.size - 1]]
+  contains_sides(entries[0], [])
+  others = entries[..entries.size - 1].join(", ")
+  values: List<List<u8>> = [others, entries[entries.size - 1]]
   wording.shows_value(ending, values, 0)
   wording.shows_value(ending, values, 1)
-  if at < items.size - 1 { join_contains(items[..items.size - 1], ", ", at) }
+  if at < entries.size - 1 { join_contains(entries[..entries.size - 1], ", ", at) }
 }
 
 proof fn group_numbers_show_run(group: [Run], left_out: LeftOut, wording: Wording, run: Run) {

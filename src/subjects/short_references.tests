@@ -278,13 +278,13 @@ fn readings(reference: Str, here: Str, all: [Text]) -> List<List<Text>> {
   found
 }
 
-// One clause, with the items (a) to (x), and as many subitems in each as the counts say in turn.
-fn clause_with(subitem_counts: [Int]) -> List<Text> {
+// One clause, with the items (a) to (x), and as many subitems in each as the totals say in turn.
+fn clause_with(subitem_totals: [Int]) -> List<Text> {
   signs = "{numerals} vi vii viii ix x xi".words().map(word => "{word}")
   var all: List<Text> = ["1"]
   for at, letter in letters.words().list() {
     all.push("1({letter})")
-    for sign in signs[..subitem_counts[at % subitem_counts.size]] {
+    for sign in signs[..subitem_totals[at % subitem_totals.size]] {
       all.push("1({letter})({sign})")
     }
   }
@@ -304,15 +304,15 @@ fn expect_one_reading(lists: [List<Text>], here: Int, all: [Text]) {
   }
 }
 
-type SubitemCount = Int where 0 <= it <= 11
-type SubitemCounts = List<SubitemCount> where it.size > 0
+type SubitemTotal = Int where 0 <= it <= 11
+type SubitemTotals = List<SubitemTotal> where it.size > 0
 
 test "a short reference can be read in just one way" (
-  counts: SubitemCounts,
+  totals: SubitemTotals,
   here: Size,
   steps: List<u8>,
 ) {
-  all = clause_with(counts.map(count => count))
+  all = clause_with(totals.map(total => total))
   var lists = List<List<Text>>()
   for first in 0..all.size {
     var at = first, cited: List<Text> = [all[at]]
