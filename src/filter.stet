@@ -7,7 +7,7 @@ import ./lookalikes { SubitemTotals }
 import ./markup { Piece, Reference }
 import ./mistakes { Mistake }
 import ./nearby
-import ./outline { Level, Outline, Place, counts_of, heading_of, items_mark, place_of }
+import ./outline { Level, Outline, Place, counts_of, heading_of, place_of }
 import ./phrasing { Citation }
 import ./ranges
 import ./wording { Wording }
@@ -105,13 +105,13 @@ fn Filter.add_piece(edit self, take piece: Piece) {
     :reference(reference) => :pending(Pending {
       line,
       reference,
-      is_from_appendix: @outline.heading[0] != 0,
+      is_from_appendix: @outline.address().is_in_appendix(),
       here: if @is_short { Frozen.of(@outline.place()) } else { none },
     })
   }
 
   if @is_short and @outline.counts is [item, subitem] {
-    @subitem_totals[@outline.heading + [items_mark, item]] = subitem
+    @subitem_totals[@outline.address().item_place(item)] = subitem
   }
 
   prove is_outline_of(@outline, @pieces)

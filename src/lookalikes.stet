@@ -2,7 +2,7 @@
 // be the ninth item or a first subitem, and so it is with (v), (x) and others.
 
 import ./brackets { has_item_like, has_subitem_like }
-import ./outline { Place, items_mark, split_place }
+import ./outline { Address, Place, address_of }
 import ./ranges { Run }
 
 // Output can't wait to see where a list ends, so one that's still open is taken to get this far.
@@ -17,7 +17,7 @@ data Entry { under: Int?, first: Int, last: Int }
 
 // The clause as far as the reference or its last target. What has come since mustn't count, or the
 // wording would depend on how long other references had held this one.
-type Clause { prefix: List<Int>, latest_item: Int, open_subitems: Int, totals: read SubitemTotals }
+type Clause { here: Address, latest_item: Int, totals: read SubitemTotals }
 
 fn Clause.fits_items(self, subitems: Entry) -> Bool {
   size = max(@latest_item, open_list_size)
@@ -26,9 +26,9 @@ fn Clause.fits_items(self, subitems: Entry) -> Bool {
 
 fn Clause.fits_subitems_of(self, item: Int, items: Entry) -> Bool {
   size = if item < @latest_item {
-    @totals.get(@prefix + [item]) else 0
+    @totals.get(@here.item_place(item)) else 0
   } else {
-    max(@open_subitems, open_list_size)
+    max(@here.subitem else 0, open_list_size)
   }
 
   has_subitem_like(items.first, size) and has_subitem_like(items.last, size)
@@ -55,8 +55,7 @@ pub fn need_number(runs: [Run], here: Place, totals: SubitemTotals) -> Bool {
   }
 
   // Within an item, a list of lone brackets may be its own subitems.
-  split_place(here).1.first() is some(item)
-    and item > 0
+  clause.here.actual_item() is some(item)
     and entries.all(entry => entry.under is none and clause.fits_subitems_of(item, entry))
 }
 
@@ -64,7 +63,7 @@ pub fn need_number(runs: [Run], here: Place, totals: SubitemTotals) -> Bool {
 fn entries_of(runs: [Run]) -> List<Entry> {
   var entries = List<Entry>()
   for run in runs {
-    under = split_place(run.parent).1.first()
+    under = address_of(run.parent).item
     if run.last - run.first == 1 {
       entries.push(Entry { under, first: run.first, last: run.first })
       entries.push(Entry { under, first: run.last, last: run.last })
@@ -77,12 +76,7 @@ fn entries_of(runs: [Run]) -> List<Entry> {
 }
 
 fn known_clause(entries: [Entry], here: Place, totals: SubitemTotals) -> Clause {
-  (heading, counts) = split_place(here)
+  address = address_of(here)
   last_cited = entries.last().map(entry => entry.under else entry.last) else 0
-  Clause {
-    prefix: heading + [items_mark],
-    latest_item: max(counts.get(0) else 0, last_cited),
-    open_subitems: counts.get(1) else 0,
-    totals,
-  }
+  Clause { here: address, latest_item: max(address.item else 0, last_cited), totals }
 }

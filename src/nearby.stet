@@ -3,7 +3,7 @@
 part nearby_spec
 
 import ./lookalikes { SubitemTotals }
-import ./outline { Place, counts_of, heading_of, items_mark, split_place }
+import ./outline { Place, address_of, counts_of, heading_of, items_mark }
 import ./ranges { Run }
 
 // What goes from each address. Where the item's letter goes, the clause's number goes too.
@@ -24,13 +24,12 @@ fn shared(runs: [Run], here: Place) -> LeftOut {
   claim (result is not :nothing) == may_leave_out(:clause, runs, here)
   claim (result is :clause_and_item) == may_leave_out(:clause_and_item, runs, here)
 
-  (heading, counts) = split_place(here)
-  clause = heading + [items_mark]
-  is_in_clause = heading.size > 1
-  if not is_in_clause or not runs.all(run => run.parent.starts_with(clause)) { return :nothing }
+  address = address_of(here)
+  if not address.has_clause() { return :nothing }
+  prefix = address.items_prefix()
+  if not runs.all(run => run.parent.starts_with(prefix)) { return :nothing }
 
-  // An item that was skipped is counted as 0, and nothing stands in it.
-  if counts.is_empty() or counts[0] == 0 { return :clause }
-  item = clause + [counts[0]]
-  if runs.all(run => run.parent == item) { :clause_and_item } else { :clause }
+  item = address.actual_item() else return :clause
+  item_place = address.item_place(item)
+  if runs.all(run => run.parent == item_place) { :clause_and_item } else { :clause }
 }

@@ -5,10 +5,57 @@
 // its clause 3. An item goes on from its heading's place with `items_mark`, and then a count for
 // each bracket, so [0, 4, items_mark, 2, 1] is 4 (b)(i).
 // Places compare in the order of the document, and siblings differ only in their last number.
+// Code in other modules doesn't rely on the rest of this layout, and uses an Address instead.
 pub type Place = List<Int> where it.size >= 1
 
-// It's below any clause's number, since a clause's items come before its subclauses.
+// It's below any clause's number, since a clause's items come before its subclauses. It's only
+// public for claims and tests.
 pub const items_mark = -1
+
+pub spec fn place_of(heading: [Int], counts: [Int]) -> [Int] {
+  if counts.size == 0 { heading } else { heading + [items_mark] + counts }
+}
+
+pub spec fn heading_of(place: [Int]) -> [Int] { place[..place.find(items_mark) else place.size] }
+
+pub spec fn counts_of(place: [Int]) -> [Int] {
+  if place.find(items_mark) is some(at) { place[at + 1..] } else { [] }
+}
+
+// Whether it's the place of a whole appendix.
+pub fn is_appendix(place: [Int]) -> Bool { place.size == 1 }
+
+// The numbers that a heading shows: 4 and 2 for clause 4.2, wherever it is, and 1 for appendix 1.
+pub fn shown_numbers(heading: [Int]) -> [Int] {
+  if is_appendix(heading) { heading } else { heading[1..] }
+}
+
+// A place, taken apart into its heading's place and the count for each of its brackets.
+pub data Address { heading: [Int], item: Int?, subitem: Int? }
+
+pub fn address_of(place: [Int]) -> Address {
+  claim result.heading == heading_of(place)
+  claim result.item == counts_of(place).get(0) and result.subitem == counts_of(place).get(1)
+
+  at = place.find(items_mark) else return Address { heading: place, item: none, subitem: none }
+  Address { heading: place[..at], item: place.get(at + 1), subitem: place.get(at + 2) }
+}
+
+pub fn Address.is_in_appendix(self) -> Bool { @heading[0] != 0 }
+
+// There's no clause before the first one in the main agreement or in an appendix.
+pub fn Address.has_clause(self) -> Bool { @heading.size > 1 }
+
+// An item that was skipped is counted as 0, and nothing stands in it.
+pub fn Address.actual_item(self) -> Int? {
+  if @item == 0 { none } else { @item }
+}
+
+// What the places of the heading's items and subitems all start with.
+pub fn Address.items_prefix(self) -> List<Int> { @heading + [items_mark] }
+
+// The place of one of the heading's items.
+pub fn Address.item_place(self, item: Int) -> List<Int> { @heading + [items_mark, item] }
 
 // A heading's depth is 0 for an appendix, 1 for a clause, 2 for a subclause, and so on.
 pub type Level = depth(Size) | item | subitem
@@ -27,16 +74,6 @@ pub type Outline {
 
 pub fn Outline.new() -> Outline { Outline {} }
 
-pub spec fn place_of(heading: [Int], counts: [Int]) -> [Int] {
-  if counts.size == 0 { heading } else { heading + [items_mark] + counts }
-}
-
-pub spec fn heading_of(place: [Int]) -> [Int] { place[..place.find(items_mark) else place.size] }
-
-pub spec fn counts_of(place: [Int]) -> [Int] {
-  if place.find(items_mark) is some(at) { place[at + 1..] } else { [] }
-}
-
 pub spec fn Outline.latest(self) -> [Int] { place_of(@heading, @counts) }
 
 // The place of the latest heading or item.
@@ -46,20 +83,16 @@ pub fn Outline.place(self) -> Place {
   if @counts.is_empty() { @heading } else { @heading + [items_mark] + @counts }
 }
 
-// Returns the place of the heading, and the counts of any brackets that follow it.
-pub fn split_place(place: [Int]) -> ([Int], [Int]) {
-  claim result.0 == heading_of(place) and result.1 == counts_of(place)
-
-  at = place.find(items_mark) else return (place, [])
-  (place[..at], place[at + 1..])
+pub fn Outline.address(self) -> Address {
+  Address { heading: @heading, item: @counts.get(0), subitem: @counts.get(1) }
 }
 
 // Whether the next one at this level would have no parent, as a 1.1.1 straight after 1 would.
 pub fn Outline.would_skip(self, level: Level) -> Bool {
   match level {
     :depth(depth) => depth > @heading.size
-    :item => @heading.size == 1
-    :subitem => @counts.is_empty() or @counts[0] == 0
+    :item => not @address().has_clause()
+    :subitem => @address().actual_item() is none
   }
 }
 

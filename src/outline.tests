@@ -24,3 +24,15 @@ test "a label stays with its first heading" {
   _ = outline.add_heading(:depth(1), "fees")
   expect outline.places.get("fees") == first
 }
+
+test "an address is the place of an item or a subitem, taken apart" {
+  var outline = Outline.new()
+  clause = outline.add_heading(:depth(1), none)
+  item = outline.add_heading(:item, none)
+  subitem = outline.add_heading(:subitem, none)
+  expect address_of(clause) == Address { heading: clause, item: none, subitem: none }
+  expect address_of(item) == Address { heading: clause, item: 1, subitem: none }
+  expect address_of(subitem) == Address { heading: clause, item: 1, subitem: 1 }
+  expect outline.address() == address_of(subitem)
+  expect outline.address().item_place(1) == item
+}

@@ -5,7 +5,7 @@ part phrasing_spec, proofs/phrasing
 import unicode
 import ./brackets { bracket_words, item_text, item_words, subitem_text, subitem_words }
 import ./nearby { LeftOut }
-import ./outline { Place, counts_of, heading_of, split_place }
+import ./outline { Place, address_of, counts_of, heading_of, is_appendix, shown_numbers }
 import ./proofs/text { contains_sides, join_contains }
 import ./ranges { Run, first_place, last_place }
 import ./wording { Phrase, Wording }
@@ -29,20 +29,16 @@ fn scope_of(run: Run) -> Scope {
 fn number_text(place: [Int]) -> Text {
   claim result == digits(place)
 
-  shown = if place.size == 1 { place } else { place[1..] }
-  shown.map(number => "{number}").join(".")
+  shown_numbers(place).map(number => "{number}").join(".")
 }
 
 // What a heading or an item shows of its place. An item shows only its last bracket.
 fn own_text(place: [Int]) -> Text {
   claim result == own_words(place)
 
-  (_, counts) = split_place(place)
-  match counts {
-    [] => number_text(place)
-    [item] => item_text(item)
-    [_, subitem, ..] => subitem_text(subitem)
-  }
+  address = address_of(place)
+  if address.subitem is some(subitem) { return subitem_text(subitem) }
+  if address.item is some(item) { item_text(item) } else { number_text(place) }
 }
 
 // A clause's number, with all the brackets of an item or a subitem, less what's left out.
@@ -50,14 +46,15 @@ fn address_text(place: [Int], left_out: LeftOut, wording: Wording) -> Text {
   claim result == address_words(place, left_out, wording)
 
   if left_out is :clause_and_item { return own_text(place) }
-  (heading, counts) = split_place(place)
-  item = counts.first() else return number_text(place)
+  address = address_of(place)
+  item = address.item else return number_text(place)
   var brackets = item_text(item)
-  if counts.get(1) is some(subitem) { brackets.add(subitem_text(subitem)) }
+  if address.subitem is some(subitem) { brackets.add(subitem_text(subitem)) }
   if left_out is :clause { return brackets }
 
   // An item that has no clause is cited under 0, and not under its appendix's number.
-  wording.fill(:item, [if heading.size == 1 { "0" } else { number_text(heading) }, brackets])
+  clause = if address.has_clause() { number_text(address.heading) } else { "0" }
+  wording.fill(:item, [clause, brackets])
 }
 
 pub fn heading_text(place: Place, wording: Wording) -> Text {
@@ -66,7 +63,7 @@ pub fn heading_text(place: Place, wording: Wording) -> Text {
 
   number = own_text(place)
   proof wording.shows_value(:appendix_heading, [number], 0)
-  if place.size == 1 { wording.fill(:appendix_heading, [number]) } else { number }
+  if is_appendix(place) { wording.fill(:appendix_heading, [number]) } else { number }
 }
 
 // Returns an empty text if nothing is cited.
