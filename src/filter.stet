@@ -29,7 +29,7 @@ type Held = ready(Output) | pending(Pending)
 pub type Filter {
   pub readonly is_short: Bool,
   outline: Outline = Outline.new(),
-  subitem_totals: SubitemTotals = Map(),  // only kept for short references
+  subitem_totals: SubitemTotals = SubitemTotals.new(),  // only kept for short references
   held: Deque<Held> = Deque(),
   line: Size = 0,
   has_ended: Bool = false,
@@ -101,17 +101,17 @@ fn Filter.add_piece(edit self, take piece: Piece) {
   held: Held = match take piece {
     :text(text) => :ready(Output { line, content: :text(text) })
     :mistake(mistake) => :ready(Output { line, content: :text(""), mistakes: [mistake] })
-    :heading(heading) => :ready(number_heading(edit @outline, heading, line))
+    :heading(heading) => {
+      output = number_heading(edit @outline, heading, line)
+      if @is_short { @subitem_totals.record(@outline.address()) }
+      :ready(output)
+    }
     :reference(reference) => :pending(Pending {
       line,
       reference,
       is_from_appendix: @outline.address().is_in_appendix(),
       here: if @is_short { Frozen.of(@outline.place()) } else { none },
     })
-  }
-
-  if @is_short and @outline.counts is [item, subitem] {
-    @subitem_totals[@outline.address().item_place(item)] = subitem
   }
 
   prove is_outline_of(@outline, @pieces)

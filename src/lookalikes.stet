@@ -10,7 +10,15 @@ import ./ranges { Run }
 const open_list_size = 26
 
 // How many subitems have come so far, by the place of their item.
-pub type SubitemTotals = Map<List<Int>, Int>
+pub type SubitemTotals { by_item: Map<List<Int>, Int> = Map() }
+
+pub fn SubitemTotals.new() -> SubitemTotals { SubitemTotals {} }
+
+// Takes note of a heading or an item that has just come, if it's a subitem.
+pub fn SubitemTotals.record(edit self, latest: Address) {
+  (some(item), some(subitem)) = (latest.item, latest.subitem) else return
+  @by_item[latest.item_place(item)] = subitem
+}
 
 // One bracket or range in a list. `under` is a subitem's item, and is none for an item.
 data Entry { under: Int?, first: Int, last: Int }
@@ -26,7 +34,7 @@ fn Clause.fits_items(self, subitems: Entry) -> Bool {
 
 fn Clause.fits_subitems_of(self, item: Int, items: Entry) -> Bool {
   size = if item < @latest_item {
-    @totals.get(@here.item_place(item)) else 0
+    @totals.by_item.get(@here.item_place(item)) else 0
   } else {
     max(@here.subitem else 0, open_list_size)
   }
