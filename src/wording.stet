@@ -30,6 +30,20 @@ fn Phrase.slots(self) -> List<Text> {
   }
 }
 
+// How a phrase's row is checked.
+data RowRules {
+  default_cell: Text? = none,  // what a table without the row gets, if it may be left out
+  is_order_fixed: Bool = false,
+  may_slots_touch: Bool = false,
+}
+
+// Only the row `item` is special. Older tables don't have it. Its brackets come after the number,
+// since a list may go on with more of them, and a bracket can't run into a digit.
+fn Phrase.row_rules(self) -> RowRules {
+  if self is not :item { return RowRules {} }
+  RowRules { default_cell: "\{number} \{item}", is_order_fixed: true, may_slots_touch: true }
+}
+
 type Part = words(Text) | slot(Size)
 
 pub type Wording { templates: Map<Phrase, List<Part>> }
@@ -59,35 +73,15 @@ pub fn Wording.parse(text: Str, language: Str) -> Wording {
     invariant every phrase, parts in templates { has_each_slot_once(parts, phrase.slots().size) }
 
     if row.all(cell => cell.is_blank()) { continue }
-    name = row[0].trim()
-    phrase = Phrase.from_name(name) else fail invalid("there is no phrase called \"{name}\"")
-    if templates.has(phrase) { fail invalid("{name} has two rows") }
-    if row.size != header.size {
-      fail invalid("{name} has {row.size} cells, and the header has {header.size}")
-    }
-
-    parts = parse_template(row[column].trim(), phrase.slots()) else {
-      slots = phrase.slots().map(slot => "\{{slot}} once").join(" and ")
-      fail invalid("{name} in {language} must have {slots}, and no other braces")
-    }
-
-    if phrase is :item and parts.filter(part => part is :slot(_)) != [:slot(0), :slot(1)] {
-      fail invalid("{name} in {language} must have \{number} before \{item}")
-    }
-
-    // An item starts with a bracket, so it can't run into its clause's number.
-    if joins_numbers(parts, may_slots_touch: phrase is :item) {
-      fail invalid("{name} in {language} would join two numbers into one")
-    }
-
-    templates[phrase] = parts
+    phrase = row_phrase(row, header, templates)
+    templates[phrase] = read_cell(row[column], phrase, language)
   }
 
-  if not templates.has(:item) { templates[:item] = [:slot(0), :words(" "), :slot(1)] }
   for at, phrase in Phrase.all {
     invariant every done in Phrase.all[..at] { templates.has(done) }
+    invariant every done, parts in templates { has_each_slot_once(parts, done.slots().size) }
 
-    if not templates.has(phrase) { fail invalid("{phrase.name} has no row") }
+    if not templates.has(phrase) { templates[phrase] = default_template(phrase, language) }
   }
 
   Wording { templates }
@@ -97,6 +91,40 @@ fn language_column(header: [Text], language: Str) -> Int {
   names = header.map(name => name.trim())
   if names.count(name => name == language) == 1 and names.find(language) is some(at) { return at }
   fail invalid("the header must have one column called \"{language}\"")
+}
+
+// Returns the phrase that the row is for, unless it's a repeat or doesn't fit the header.
+fn row_phrase(row: [Text], header: [Text], earlier: Map<Phrase, List<Part>>) -> Phrase {
+  name = row[0].trim()
+  phrase = Phrase.from_name(name) else fail invalid("there is no phrase called \"{name}\"")
+  if earlier.has(phrase) { fail invalid("{name} has two rows") }
+  if row.size != header.size {
+    fail invalid("{name} has {row.size} cells, and the header has {header.size}")
+  }
+
+  phrase
+}
+
+fn default_template(phrase: Phrase, language: Str) -> List<Part> {
+  cell = phrase.row_rules().default_cell else fail invalid("{phrase.name} has no row")
+  read_cell(cell, phrase, language)
+}
+
+fn read_cell(cell: Str, phrase: Phrase, language: Str) -> List<Part> {
+  (rules, name) = (phrase.row_rules(), "{phrase.name} in {language}")
+  placeholders = phrase.slots().map(slot => "\{{slot}}")
+  parts = parse_template(cell.trim(), phrase.slots()) else fail invalid(
+    "{name} must have {placeholders.join(" once and ")} once, and no other braces"
+  )
+  if rules.is_order_fixed and not are_slots_in_order(parts) {
+    fail invalid("{name} must have {placeholders.join(" before ")}")
+  }
+
+  if joins_numbers(parts, rules.may_slots_touch) {
+    fail invalid("{name} would join two numbers into one")
+  }
+
+  parts
 }
 
 // Returns none unless each slot is there just once, so that a table can't drop a number.
@@ -119,6 +147,10 @@ fn parse_template(cell: Str, slots: [Text]) -> List<Part>? {
   }
 
   parts
+}
+
+fn are_slots_in_order(parts: [Part]) -> Bool {
+  parts.filter_map(part => if part is :slot(at) { some(at) } else { none }).is_sorted()
 }
 
 // Any value may begin or end with a digit. There are words, which may be empty, on both sides of
