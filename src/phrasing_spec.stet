@@ -28,7 +28,7 @@ spec fn own_words(place: [Int]) -> [u8] {
 
 // The number that an item is cited under, which is 0 if it has no clause.
 pub spec fn clause_digits(heading: [Int]) -> [u8] {
-  if heading.size == 1 { "0" } else { digits(heading) }
+  if heading.size < 2 { "0" } else { digits(heading) }
 }
 
 spec fn address_words(place: [Int], left_out: LeftOut, wording: Wording) -> [u8] {
