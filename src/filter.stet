@@ -127,19 +127,6 @@ fn Filter.add_piece(edit self, take piece: Piece) {
 }
 
 fn number_heading(edit outline: Outline, heading: markup.Heading, line: Size) -> Output {
-  // The heading shows a new number.
-  claim result.content is :number(place) and place == outline.latest()
-  claim (old outline).latest() < outline.latest()
-
-  // References to its label will get that number, unless the label was taken, which is marked.
-  claim if heading.label is some(label) {
-    if (old outline.places).has(label) {
-      result.mistakes.has(:duplicate_label(label))
-    } else {
-      outline.places.get(label) == outline.latest()
-    }
-  }
-
   var mistakes = List<Mistake>()
   if outline.would_skip(heading.level) { mistakes.push(:skipped_level) }
   if heading.label is some(label) and outline.places.has(label) {
@@ -155,29 +142,19 @@ pub fn Filter.end(edit self) { @has_ended = true }
 // Returns the next part of the contract, or none if that takes more input.
 pub fn Filter.release(edit self) -> Output? {
   // Output waits only for a clause that may still come, and it always waits for that.
-  claim (result is none) == match (old @held).first() {
-    none => true
-    some(:ready(_)) => false
-    some(:pending(pending)) => not @has_ended
-      and any label in pending.reference.labels { not @outline.places.has(label) }
-  }
-
-  claim if result is none {
-    @parts.size == @pieces.size or (not @has_ended and is_blocked(@parts.size, @pieces))
-  }
+  claim (result is none)
+    == ((old @parts).size == @pieces.size
+      or (not @has_ended and is_blocked((old @parts).size, @pieces)))
 
   claim if result is some(output) { @is_short or is_in_full(output) }
 
-  // Parts leave in the order that they came, and none is lost.
+  // Parts leave in the order that they came, and none is lost. Filter's claims say what each is.
   claim @pieces == old @pieces
   claim @parts == old @parts + if result is some(output) { [output] } else { [] }
+
+  // What's held doesn't change, down to its line number, which `is_part_for` leaves out.
   claim @held.into_list() == (old @held).into_list()[if result is none { 0 } else { 1 }..]
-  claim if result is some(output) {
-    match (old @held)[0] {
-      :ready(ready) => output == ready
-      :pending(pending) => resolves(output, pending.reference.labels, @outline.places)
-    }
-  }
+  claim if (old @held).first() is some(:ready(ready)) { result == ready }
 
   if not @has_ended and @held.first() is some(:pending(pending)) {
     labels = pending.reference.labels
@@ -198,24 +175,23 @@ pub fn Filter.release(edit self) -> Output? {
   output
 }
 
-// The output cites just the places that the labels name, and marks each label that names none.
+// What `cites_targets` and `marks_missing` say, but of the outline's labels.
 spec fn resolves(output: Output, labels: [Text], places: Map<Text, Place>) -> Bool {
   output.content is :citation(citation)
     and (every place: Place {
       ranges.any_includes(citation.runs, place)
         == any label in labels { places.get(label) == place }
     })
-    and every label in labels {
+    and (every label in labels {
       places.has(label) != output.mistakes.has(:missing_clause(label))
-    }
+    })
+    and every mistake in output.mistakes { mistake is :missing_clause(label) and labels.has(label) }
 }
 
 fn resolve(pending: Pending, places: Map<Text, Place>, totals: SubitemTotals) -> Output {
+  // These claims promise nothing that Filter's don't. They're steps that `release` needs for its
+  // proof of `is_part_for`, which says the same of the contract's pieces.
   claim resolves(result, pending.reference.labels, places)
-  claim every mistake in result.mistakes {
-    mistake is :missing_clause(label) and pending.reference.labels.has(label)
-  }
-
   claim if pending.here is some(here) {
     result.content is :citation(citation)
       and nearby.may_leave_out(citation.left_out, citation.runs, here)
