@@ -195,6 +195,7 @@ pub proof fn address_is_latest(pieces: [Piece]) {
 
 // Two appendices never print the same digits. Nor do two clauses, items or subitems in the same
 // part of the contract have the same digits and brackets in their addresses.
+// Nothing calls this, but README.md's "Numbers" and "Items" rest on it for numbers being unique.
 pub proof fn headings_differ(pieces: [Piece], first: Int, second: Int) {
   require 0 <= first < second < pieces.size, pieces[second] is :heading(_)
 

@@ -169,8 +169,8 @@ fn Parser.read_inner_hashes(edit self) {
   if is_like_heading or gap.chars.any(is_shown_as_line_break) { @add(:mistake(:misplaced_heading)) }
   @keep(hashes)
 
-  // A later label may be meant for that heading, so the line's own mustn't take it. Only this
-  // looks past hidden characters, since a reference to that label would show the wrong number.
+  // A later label may be meant for that heading, so the line's own mustn't take it. Here, hidden
+  // characters after the # are ignored, or a reference to that label would show the wrong number.
   if @heading_at is not none and word_as_seen(@rest) is not :other { @heading_at = none }
 }
 

@@ -57,7 +57,9 @@ spec fn with_capital(words: [u8]) -> [u8] {
   utf8_of(unicode.title_char_spec(utf8_point(words, 0))) + words[utf8_width(words[0])..]
 }
 
-// A table may start a phrase with its number.
+// A table may start a phrase with its number. Nothing calls this, but README.md's "References"
+// rests on it for a reference that starts a sentence, since `reference_shows_run` leaves out the
+// capital.
 pub proof fn capital_keeps_digits(words: [u8]) {
   claim if words.first() is some('0'..='9') { with_capital(words) == words }
 }
@@ -164,6 +166,9 @@ spec fn says_where(words: [u8], numbers: [u8], run: Run, wording: Wording) -> Bo
   }
 }
 
+// A reference shows both ends of each run, and says which part of the contract the run is in
+// wherever that could be mistaken. Nothing calls this, but README.md's "References" and "Lists"
+// rest on it.
 pub proof fn reference_shows_run(citation: Citation, wording: Wording, run: Run) {
   require citation.runs.has(run)
 
