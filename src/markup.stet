@@ -199,11 +199,15 @@ fn Parser.read_label(edit self) {
   if is_at_word_end(@rest) { @text.truncate(@text.trim_end_chars(blanks).size) }
 }
 
-// If a reader sees the two characters at the start of the text, returns them and what follows.
-fn cut_opening(text: Str, first: Str, second: Str) -> (Opening, Str)? {
-  after_first = try text.strip_prefix(first)
-  rest = try hidden.trim_start(after_first).strip_prefix(second)
-  (if after_first.starts_with(second) { :whole } else { :split(text.size - rest.size) }, rest)
+// If a reader sees the two characters at the start of the text, returns what follows them.
+fn after_pair(text: Str, first: Str, second: Str) -> Str? {
+  hidden.trim_start(try text.strip_prefix(first)).strip_prefix(second)
+}
+
+// The opening that takes up the text as far as `rest`. A whole one has just its two characters.
+fn opening_before(rest: Str, text: Str) -> Opening {
+  size = text.size - rest.size
+  if size == 2 { :whole } else { :split(size) }
 }
 
 // Only the last two brackets of a run open a reference, and hidden characters don't end the run.
@@ -212,13 +216,13 @@ fn reference_opening(text: Str) -> Opening? {
     text.starts_with("[") and hidden.from_first_seen(text[1..]).starts_with("[")
   }
 
-  (opening, rest) = try cut_opening(text, "[", "[")
-  if hidden.trim_start(rest).starts_with("[") { none } else { opening }
+  rest = try after_pair(text, "[", "[")
+  if hidden.trim_start(rest).starts_with("[") { none } else { opening_before(rest, text) }
 }
 
 fn label_opening(text: Str) -> Opening? {
-  (opening, _) = try cut_opening(text, "\{", "#")
-  opening
+  rest = try after_pair(text, "\{", "#")
+  opening_before(rest, text)
 }
 
 fn word_at(text: Str) -> Word {
