@@ -2,7 +2,7 @@
 // its output. The tests of a contract's rules are in src/subjects/.
 
 import server/scenarios { CommandResult, becomes_true, run_command, start_command, write_file }
-import ./helpers/messages { joined_numbers_on }
+import ./helpers/messages { joined_numbers_on, missing_clause_on }
 import ./helpers/samples { table_text }
 
 const contract = "# Pris \{#pris}\nSe [[b, pris]].\n#appendix Lista\n# Varor \{#b}\n"
@@ -32,6 +32,43 @@ test "a contract comes from a file or standard input, in either language" with s
     expect run_command("-w w.csv -", input: contract) == swedish
     expect run_command("--wording w.csv --language en in") == CommandResult {
       stdout: "1 Pris\nSe clause 1 of the main agreement, and clause 1 of Appendix 1.\nAppendix 1 Lista\n1 Varor\n",
+    }
+  })
+}
+
+const example: [u8] = embed "../example/avtal.txt"
+
+test "README.md's example prints what it shows, with and without the clause that it omits"
+    with scenarios {
+  with_tool(() => {
+    input = example.utf8_lossy()
+    stdout = """
+      TJÄNSTEAVTAL
+
+      1 Uppdraget
+      Leverantören utför tjänsterna enligt bilaga 1.
+      2 Ersättning
+      2.1 Arvodet framgår av punkt 1 i bilaga 1.
+      2.2 Betalning sker inom 30 dagar.
+      2.3 Vid dröjsmål utgår ränta.
+      3 Sekretess
+      4 Avtalets upphörande
+      Punkterna 2.1–2.3 och 3 gäller även därefter.
+
+      Bilaga 1 Specifikation
+      1 Timpris
+      Priset omfattar allt arbete enligt punkt 1 i huvudavtalet.
+
+      """
+    expect run_command("-w w.csv", input: input) == CommandResult { stdout }
+
+    omitted = run_command("-w w.csv", input: input.replace("# Sekretess \{#sekretess}\n", ""))
+    expect omitted == CommandResult {
+      exit_code: 1,
+      stdout: stdout
+        .replace("3 Sekretess\n4", "3")
+        .replace("och 3", "[!!! MISSING CLAUSE: sekretess !!!]"),
+      stderr: missing_clause_on(10, "sekretess"),
     }
   })
 }
