@@ -131,7 +131,7 @@ Any other reference is given in full, all of it. A parent clause or a subclause 
 
 ## The wording table
 
-[wording.csv](wording.csv) has a row for each phrase and a column for each language. Change the words as you like, or add a column, but keep every row and each of its `{placeholders}`. Like a reference, a placeholder can't touch a digit or another placeholder. Semicolons may separate the cells, as in a Swedish Excel. Put quotes around a cell that has the separator in it.
+[wording.csv](wording.csv) has a row for each phrase and a column for each language. Change the words as you like, or add a column, but keep every row and each of its `{placeholders}`. Like a reference, a placeholder can't touch a digit or another placeholder, even across a full stop or a hidden character. Semicolons may separate the cells, as in a Swedish Excel. Put quotes around a cell that has the separator in it.
 
 The row `last_number` ends a list of numbers, and `last_group` a list that spans several parts of the contract. In English it has a comma, as in "clause 1 of Appendix 1, and Appendix 2", which could otherwise be read as clause 1 of each.
 
