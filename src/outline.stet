@@ -5,7 +5,8 @@
 // its clause 3. An item goes on from its heading's place with `items_mark`, and then a count for
 // each bracket, so [0, 4, items_mark, 2, 1] is 4 (b)(i).
 // Places compare in the order of the document, and siblings differ only in their last number.
-// Code in other modules doesn't rely on the rest of this layout, and uses an Address instead.
+// Other modules' code relies only on that and on the appendix being first, and otherwise uses an
+// Address or the functions below.
 pub type Place = List<Int> where it.size >= 1
 
 // It's below any clause's number, since a clause's items come before its subclauses. It's only
